@@ -1,0 +1,53 @@
+// The ratios that users see, which are always in lowest terms.
+import big { Integer }
+import ./core/point { Point }
+
+pub data DivisionByZero {}
+
+pub DivisionByZero is Shown {
+  fn text(self) -> Text { "division by zero" }
+}
+
+// A fraction in lowest terms. The numerator has the sign, so `==` compares values.
+pub type Ratio { pub readonly numerator: Integer, pub readonly denominator: Integer }
+  claim @denominator.value() > 0
+
+pub Ratio is Equal
+
+pub Ratio is Shown {
+  fn text(self) -> Text { "{@numerator}/{@denominator}" }
+}
+
+pub fn Ratio.new(numerator: Int, denominator: Int) -> Ratio fails DivisionByZero {
+  Ratio.from_big(Integer.from_int(numerator), Integer.from_int(denominator))
+}
+
+pub fn Ratio.from_big(numerator: Integer, denominator: Integer) -> Ratio fails DivisionByZero {
+  Ratio.reduce(Point { top: numerator, bottom: denominator }) else fail DivisionByZero {}
+}
+
+// Returns -1, 0 or 1, as this ratio is less than, equal to or greater than `other`.
+pub fn Ratio.compare(self, other: Ratio) -> Int { other.point().gap_to(@point()).sign() }
+
+// Returns the nearest float, or none if the ratio is too large for one.
+pub fn Ratio.to_float(self) -> F64? { @numerator.divide_to_float(@denominator) }
+
+internal fn Ratio.point(self) -> Point { Point { top: @numerator, bottom: @denominator } }
+
+// Returns the point in lowest terms, or none if it's infinite.
+internal fn Ratio.reduce(point: Point) -> Ratio? {
+  if not point.is_finite() { return none }
+
+  common = point.top.magnitude.gcd(point.bottom.magnitude)
+  divisor = Integer.from_sign_and_magnitude(point.bottom.negative, common)
+  Ratio {
+    numerator: divide_exactly(point.top, divisor),
+    denominator: divide_exactly(point.bottom, divisor),
+  }
+}
+
+fn divide_exactly(number: Integer, divisor: Integer) -> Integer {
+  division = number.div_rem_floor(divisor) else panic("a common divisor isn't zero")
+  if not division.remainder.is_zero() { panic("a common divisor leaves no remainder") }
+  division.quotient
+}

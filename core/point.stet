@@ -4,9 +4,25 @@ import big { Integer }
 // Stands for top / bottom. 1/0 is infinity, which is what's left of a number after its last term.
 pub data Point { top: Integer, bottom: Integer }
 
+pub fn Point.of(top: Int, bottom: Int) -> Point {
+  Point { top: Integer.from_int(top), bottom: Integer.from_int(bottom) }
+}
+
+pub fn Point.whole(number: Integer) -> Point { Point { top: number, bottom: Integer.from_int(1) } }
+
+pub fn Point.infinity() -> Point { Point.of(1, 0) }
+
 pub fn Point.is_finite(self) -> Bool { not @bottom.is_zero() }
 
 // Returns the top of `other - self`. It's positive if other is larger, unless a bottom is negative.
 pub fn Point.gap_to(self, other: Point) -> Integer {
   other.top.mul(@bottom).sub(@top.mul(other.bottom))
+}
+
+// Returns the largest whole number that isn't above this one, or none for infinity.
+pub fn Point.floor(self) -> Integer? { @top.div_rem_floor(@bottom)?.quotient }
+
+// Returns 1 / (self - term), which is what's left of a continued fraction after that term.
+pub fn Point.after(self, term: Integer) -> Point {
+  Point { top: @bottom, bottom: @top.sub(term.mul(@bottom)) }
 }

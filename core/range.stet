@@ -1,0 +1,38 @@
+// What's known about a number's tail, which is the part after the terms that it has given.
+import big { Integer }
+import ./point { Point }
+
+// No bottom here is negative. `between` leaves out both ends, and only its high end can be
+// infinite. Leaving them out is what makes 1 a certain term of a value between 1 and 2.
+pub type Range = unknown | exactly(Point) | between(Point, Point)
+
+// Returns the first term of the tail, if all the values in the range agree on it.
+pub fn Range.certain_term(self) -> Integer? {
+  match self {
+    :unknown => none
+    :exactly(point) => point.floor()
+    :between(low, high) => {
+      term = try low.floor()
+      if high.gap_to(Point.whole(term.add_int(1))).negative { none } else { term }
+    }
+  }
+}
+
+// If the next term is certain, returns it, and becomes the range of the tail after it.
+pub fn Range.take_term(edit self) -> Integer? {
+  term = try @certain_term()
+  match self {
+    :unknown => {}
+    :exactly(point) => {
+      // At the end, this drops any common factor that the arithmetic has built up.
+      tail = point.after(term)
+      self = :exactly(if tail.is_finite() { tail } else { Point.infinity() })
+    }
+    :between(low, high) => self = :between(high.after(term), low.after(term))
+  }
+
+  term
+}
+
+// Returns true if the number has given its last term.
+pub fn Range.has_ended(self) -> Bool { self is :exactly(point) and not point.is_finite() }

@@ -1,8 +1,58 @@
 // Exact arithmetic on continued fractions, by Gosper's method.
+//
+// Make a Number, and call `expand` to work out its terms, ratios and bounds a step at a time.
 
 pub module
 
+import big { Integer }
+import ./bounds
+import ./core/node { Node }
+import ./core/pattern { Pattern }
+import ./core/point { Point }
+import ./expansion
 import ./ratio
 
-pub type Ratio = ratio.Ratio
+pub type Bounds = bounds.Bounds
 pub type DivisionByZero = ratio.DivisionByZero
+pub type Expansion = expansion.Expansion
+pub type InvalidTerms = pattern.InvalidTerms
+pub type Outcome = expansion.Outcome
+pub type Progression = pattern.Progression
+pub type Ratio = ratio.Ratio
+pub type Step = expansion.Step
+
+// A real number, held exactly.
+pub type Number { node: Node }
+
+pub fn Number.whole(value: Int) -> Number {
+  Number { node: Node.exact(Point.whole(Integer.from_int(value))) }
+}
+
+pub fn Number.ratio(numerator: Int, denominator: Int) -> Number fails DivisionByZero {
+  Number.from_ratio(Ratio(numerator, denominator))
+}
+
+pub fn Number.from_ratio(value: Ratio) -> Number { Number { node: Node.exact(value.point()) } }
+
+// The number with just these terms: [4, 2, 6] is 4 + 1 / (2 + 1 / 6). Here and below, the first
+// term is the whole part, and all the others have to be at least 1.
+pub fn Number.finite(terms: [Int]) -> Number fails InvalidTerms {
+  Number.from_pattern(Pattern.finite(terms))
+}
+
+// The terms of `start`, and then those of `cycle` forever. The square root of 2 is ([1], [2]).
+pub fn Number.repeating(start: [Int], cycle: [Int]) -> Number fails InvalidTerms {
+  Number.patterned(start, cycle.map(term => Progression { first: term }))
+}
+
+// The same as `repeating`, but each term of the cycle may grow each time around.
+pub fn Number.patterned(start: [Int], cycle: [Progression]) -> Number fails InvalidTerms {
+  Number.from_pattern(Pattern.endless(start, cycle))
+}
+
+fn Number.from_pattern(take terms: Pattern) -> Number {
+  Number { node: Node.reading(:pattern(terms, 0)) }
+}
+
+// Returns an expansion that's ready to give this number's first term.
+pub fn Number.expand(take self) -> Expansion { Expansion.new(take @node) }

@@ -26,3 +26,16 @@ pub fn Point.floor(self) -> Integer? { @top.div_rem_floor(@bottom)?.quotient }
 pub fn Point.after(self, term: Integer) -> Point {
   Point { top: @bottom, bottom: @top.sub(term.mul(@bottom)) }
 }
+
+// Returns `weights.top * a + weights.bottom * b`, taking the tops and the bottoms separately.
+pub fn blend(weights: Point, a: Point, b: Point) -> Point {
+  Point {
+    top: weights.top.mul(a.top).add(weights.bottom.mul(b.top)),
+    bottom: weights.top.mul(a.bottom).add(weights.bottom.mul(b.bottom)),
+  }
+}
+
+// Returns `term * a + b`, taking the tops and the bottoms separately.
+pub fn scale_and_add(term: Integer, a: Point, b: Point) -> Point {
+  Point { top: term.mul(a.top).add(b.top), bottom: term.mul(a.bottom).add(b.bottom) }
+}

@@ -1,0 +1,20 @@
+// An input, which is read one term at a time.
+import ./pattern { Pattern }
+import ./point { Point }
+import ./range { Range }
+
+pub type Source = pattern(Pattern, Int)
+
+// Reads a term, and returns what that tells about the tail that begins with it.
+pub fn Source.read(edit self) -> Range {
+  (term, is_last) = match edit self {
+    :pattern(pattern, position) => {
+      position += 1
+      term = pattern.term(position - 1) else panic("nothing is read after the last term")
+      (term, pattern.ends_at(position - 1))
+    }
+  }
+
+  if is_last { return :exactly(Point.whole(term)) }
+  :between(Point.whole(term), Point.whole(term.add_int(1)))
+}

@@ -1,0 +1,34 @@
+import confrac { Number, Progression, Step }
+
+pub fn root_two() -> Number { Number.repeating([1], [2]) }
+
+pub fn e() -> Number {
+  one = Progression { first: 1 }
+  Number.patterned([2], [one, Progression { first: 2, step: 2 }, one])
+}
+
+pub fn steps(number: Number, count: Size) -> List<Step> {
+  var taken = List<Step>(), rest = number.expand()
+  for _ in 0..count {
+    step = rest.step()
+    rest = step.rest
+    taken.push(step)
+  }
+
+  taken
+}
+
+// Writes a word for each step: its term, "." if it finished, or "?" if it was unsettled.
+pub fn outcomes(number: Number, count: Size) -> Text {
+  words = steps(number, count).map(step => match step.outcome {
+    :term(term) => "{term}"
+    :finished => "."
+    :unsettled => "?"
+  })
+
+  words.join(" ")
+}
+
+pub fn ratios(number: Number, count: Size) -> Text {
+  steps(number, count).filter_map(step => "{try step.ratio}").join(" ")
+}

@@ -29,7 +29,7 @@ pub fn Bounds.contains(self, value: Ratio) -> Bool {
 // Returns the bounds of a number that begins with the given terms, and has a tail in this range.
 internal fn Bounds.of(given: Convergents, tail: Range) -> Bounds {
   match tail {
-    :unknown => :unbounded
+    :unknown | :undefined => :unbounded
     :exactly(point) => :exactly(Ratio.reduce(given.with_tail(point)) else return :unbounded)
     :between(low, high) => {
       a = Ratio.reduce(given.with_tail(low)) else return :unbounded

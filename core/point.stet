@@ -14,6 +14,9 @@ pub fn Point.infinity() -> Point { Point.of(1, 0) }
 
 pub fn Point.is_finite(self) -> Bool { not @bottom.is_zero() }
 
+// Returns the same value with both signs changed.
+pub fn Point.flipped(self) -> Point { Point { top: @top.neg(), bottom: @bottom.neg() } }
+
 // Returns the top of `other - self`. It's positive if other is larger, unless a bottom is negative.
 pub fn Point.gap_to(self, other: Point) -> Integer {
   other.top.mul(@bottom).sub(@top.mul(other.bottom))

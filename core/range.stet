@@ -4,12 +4,13 @@ import ./point { Point }
 
 // No bottom here is negative. `between` leaves out both ends, and only its high end can be
 // infinite. Leaving them out is what makes 1 a certain term of a value between 1 and 2.
-pub type Range = unknown | exactly(Point) | between(Point, Point)
+// `undefined` is what a division by zero gives.
+pub type Range = unknown | undefined | exactly(Point) | between(Point, Point)
 
 // Returns the first term of the tail, if all the values in the range agree on it.
 pub fn Range.certain_term(self) -> Integer? {
   match self {
-    :unknown => none
+    :unknown | :undefined => none
     :exactly(point) => point.floor()
     :between(low, high) => {
       term = try low.floor()
@@ -22,7 +23,7 @@ pub fn Range.certain_term(self) -> Integer? {
 pub fn Range.take_term(edit self) -> Integer? {
   term = try @certain_term()
   match self {
-    :unknown => {}
+    :unknown | :undefined => {}
     :exactly(point) => {
       // At the end, this drops any common factor that the arithmetic has built up.
       tail = point.after(term)
@@ -36,3 +37,12 @@ pub fn Range.take_term(edit self) -> Integer? {
 
 // Returns true if the number has given its last term.
 pub fn Range.has_ended(self) -> Bool { self is :exactly(point) and not point.is_finite() }
+
+// Returns the low and the high end, which are the same for an exact value.
+pub fn Range.ends(self) -> (Point, Point)? {
+  match self {
+    :unknown | :undefined => none
+    :exactly(point) => (point, point)
+    :between(low, high) => (low, high)
+  }
+}

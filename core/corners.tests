@@ -1,0 +1,39 @@
+import ./form { Operator }
+
+fn between(low: Int, high: Int) -> Range { :between(Point.of(low, 1), Point.of(high, 1)) }
+
+fn exactly(value: Int) -> Range { :exactly(Point.of(value, 1)) }
+
+fn corners(left: Range, operator: Operator, right: Range) -> Corners {
+  Corners.of(Form.of(operator), left, right) else panic("both ranges are known")
+}
+
+fn range_of(left: Range, operator: Operator, right: Range) -> Range {
+  corners(left, operator, right).range()
+}
+
+test range_of {
+  between(1, 2), :add, between(10, 20) => between(11, 22)
+  between(1, 2), :sub, between(10, 20) => between(-19, -8)
+  between(-2, 3), :mul, between(-5, 4) => between(-15, 12)
+  between(1, 2), :mul, exactly(0)      => exactly(0)
+  between(4, 6), :div, between(-2, -1) => :between(Point.of(-6, 1), Point.of(-4, 2))
+  between(1, 2), :div, between(0, 1)   => :between(Point.of(1, 1), Point.of(2, 0))
+  between(1, 2), :div, between(-1, 1)  => :unknown
+  exactly(0), :div, between(-1, 1)     => :unknown
+  between(1, 2), :div, exactly(0)      => :undefined
+  exactly(0), :div, exactly(0)         => :undefined
+}
+
+fn side_to_read(left: Range, operator: Operator, right: Range) -> Side {
+  corners(left, operator, right).wider_side()
+}
+
+test side_to_read {
+  between(0, 100), :add, between(0, 1)     => :left
+  between(0, 1), :add, between(0, 100)     => :right
+  between(1, 2), :mul, between(100, 102)   => :left
+  exactly(5), :mul, between(1, 2)          => :right
+  between(1, 2), :div, exactly(5)          => :left
+  between(-100, 100), :div, between(-1, 1) => :right
+}

@@ -1,0 +1,41 @@
+// The state of Gosper's method for one operation.
+import big { Integer }
+import ./point { Point, blend, scale_and_add }
+
+pub type Operator = add | sub | mul | div
+
+// An operation's tail, as a function of its left operand's tail x and its right operand's tail y:
+//
+//     xy.top * x * y    + x.top * x    + y.top * y    + one.top
+//     ------------------------------------------------------------
+//     xy.bottom * x * y + x.bottom * x + y.bottom * y + one.bottom
+pub data Form { xy: Point, x: Point, y: Point, one: Point }
+
+pub fn Form.of(operator: Operator) -> Form {
+  (absent, on_top, on_bottom) = (Point.of(0, 0), Point.of(1, 0), Point.of(0, 1))
+  match operator {
+    :add => Form { xy: absent, x: on_top, y: on_top, one: on_bottom }
+    :sub => Form { xy: absent, x: on_top, y: on_top.flipped(), one: on_bottom }
+    :mul => Form { xy: on_top, x: absent, y: absent, one: on_bottom }
+    :div => Form { xy: absent, x: on_top, y: on_bottom, one: absent }
+  }
+}
+
+pub fn Form.at(self, x: Point, y: Point) -> Point {
+  blend(y, blend(x, @xy, @y), blend(x, @x, @one))
+}
+
+// Takes in a term of the left operand, by putting `term + 1 / x` in place of x.
+pub fn Form.with_left_term(self, term: Integer) -> Form {
+  Form { xy: scale_and_add(term, @xy, @y), x: scale_and_add(term, @x, @one), y: @xy, one: @x }
+}
+
+// Takes in a term of the right operand, by putting `term + 1 / y` in place of y.
+pub fn Form.with_right_term(self, term: Integer) -> Form {
+  Form { xy: scale_and_add(term, @xy, @x), x: @xy, y: scale_and_add(term, @y, @one), one: @y }
+}
+
+// Returns the form of what's left once the operation has given this term.
+pub fn Form.after(self, term: Integer) -> Form {
+  Form { xy: @xy.after(term), x: @x.after(term), y: @y.after(term), one: @one.after(term) }
+}

@@ -1,11 +1,13 @@
 // Exact arithmetic on continued fractions, by Gosper's method.
 //
-// Make a Number, and call `expand` to work out its terms, ratios and bounds a step at a time.
+// Make some Numbers and combine them. Then call `expand`, to work out the result's terms, ratios
+// and bounds a step at a time.
 
 pub module
 
 import big { Integer }
 import ./bounds
+import ./core/form { Operator }
 import ./core/node { Node }
 import ./core/pattern { Pattern }
 import ./core/point { Point }
@@ -52,6 +54,20 @@ pub fn Number.patterned(start: [Int], cycle: [Progression]) -> Number fails Inva
 
 fn Number.from_pattern(take terms: Pattern) -> Number {
   Number { node: Node.reading(:pattern(terms, 0)) }
+}
+
+// The four operations read no terms, and leave that to the result's steps.
+pub fn Number.add(take self, take other: Number) -> Number { @combine(:add, other) }
+
+pub fn Number.sub(take self, take other: Number) -> Number { @combine(:sub, other) }
+
+pub fn Number.mul(take self, take other: Number) -> Number { @combine(:mul, other) }
+
+// If `other` is zero, it's the result's first step that fails.
+pub fn Number.div(take self, take other: Number) -> Number { @combine(:div, other) }
+
+fn Number.combine(take self, operator: Operator, take other: Number) -> Number {
+  Number { node: Node.combine(take @node, operator, take other.node) }
 }
 
 // Returns an expansion that's ready to give this number's first term.

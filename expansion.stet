@@ -3,7 +3,7 @@ import big { Integer }
 import ./bounds { Bounds }
 import ./core/convergents { Convergents }
 import ./core/node { Node }
-import ./ratio { Ratio }
+import ./ratio { DivisionByZero, Ratio }
 
 // How many input terms a step may read, unless its caller says otherwise.
 pub const default_work_limit = 1_000
@@ -25,16 +25,19 @@ internal fn Expansion.new(take number: Node) -> Expansion {
 }
 
 // Works out the next term, by reading as few input terms as it can, and at most `work_limit`.
-pub fn Expansion.step(take self, work_limit: Size = default_work_limit) -> Step {
+// It fails if some divisor turns out to be exactly zero.
+pub fn Expansion.step(take self, work_limit: Size = default_work_limit) -> Step
+    fails DivisionByZero {
   outcome = @advance(work_limit)
   Step { outcome, ratio: Ratio.reduce(@given.latest), bounds: @bounds(), rest: self }
 }
 
 fn Expansion.bounds(self) -> Bounds { Bounds.of(@given, @tail.range) }
 
-fn Expansion.advance(edit self, work_limit: Size) -> Outcome {
+fn Expansion.advance(edit self, work_limit: Size) -> Outcome fails DivisionByZero {
   var work_left = work_limit
   loop {
+    if @tail.range is :undefined { fail DivisionByZero {} }
     if @tail.range.has_ended() { return :finished }
     if @tail.take_term() is some(term) {
       @given.push(term)

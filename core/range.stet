@@ -38,6 +38,9 @@ pub fn Range.take_term(edit self) -> Integer? {
 // Returns true if the number has given its last term.
 pub fn Range.has_ended(self) -> Bool { self is :exactly(point) and not point.is_finite() }
 
+// Returns true if reading more terms can't change the range.
+pub fn Range.is_final(self) -> Bool { self is :exactly(_) | :undefined }
+
 // Returns the low and the high end, which are the same for an exact value.
 pub fn Range.ends(self) -> (Point, Point)? {
   match self {

@@ -10,7 +10,7 @@ pub fn e() -> Number {
 pub fn steps(number: Number, count: Size) -> List<Step> {
   var taken = List<Step>(), rest = number.expand()
   for _ in 0..count {
-    step = rest.step()
+    step = rest.step(work_limit: 100)
     rest = step.rest
     taken.push(step)
   }

@@ -5,12 +5,11 @@
 
 pub module
 
-import big { Integer }
 import ./bounds
 import ./core/form { Operator }
 import ./core/node { Node }
 import ./core/pattern { Pattern }
-import ./core/point { Point }
+import ./core/surd { Surd }
 import ./expansion
 import ./ratio
 
@@ -23,12 +22,16 @@ pub type Progression = pattern.Progression
 pub type Ratio = ratio.Ratio
 pub type Step = expansion.Step
 
+pub data NegativeSquare {}
+
+NegativeSquare is Shown {
+  fn text(self) -> Text { "a negative number has no square root" }
+}
+
 // A real number, held exactly.
 pub type Number { node: Node }
 
-pub fn Number.whole(value: Int) -> Number {
-  Number { node: Node.exact(Point.whole(Integer.from_int(value))) }
-}
+pub fn Number.whole(value: Int) -> Number { Number.from_ratio(Ratio.whole(value)) }
 
 pub fn Number.ratio(numerator: Int, denominator: Int) -> Number fails DivisionByZero {
   Number.from_ratio(Ratio(numerator, denominator))
@@ -54,6 +57,18 @@ pub fn Number.patterned(start: [Int], cycle: [Progression]) -> Number fails Inva
 
 fn Number.from_pattern(take terms: Pattern) -> Number {
   Number { node: Node.reading(:pattern(terms, 0)) }
+}
+
+pub fn Number.sqrt(square: Int) -> Number fails NegativeSquare {
+  Number.sqrt_of_ratio(Ratio.whole(square))
+}
+
+pub fn Number.sqrt_of_ratio(square: Ratio) -> Number fails NegativeSquare {
+  if square.numerator.negative { fail NegativeSquare {} }
+
+  root = Surd.root_of(square.point())
+  if root.exact_value() is some(value) { return Number { node: Node.exact(value) } }
+  Number { node: Node.reading(:root(root)) }
 }
 
 // The four operations read no terms, and leave that to the result's steps.

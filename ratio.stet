@@ -22,6 +22,10 @@ pub fn Ratio.new(numerator: Int, denominator: Int) -> Ratio fails DivisionByZero
   Ratio.from_big(Integer.from_int(numerator), Integer.from_int(denominator))
 }
 
+pub fn Ratio.whole(value: Int) -> Ratio {
+  Ratio { numerator: Integer.from_int(value), denominator: Integer.from_int(1) }
+}
+
 pub fn Ratio.from_big(numerator: Integer, denominator: Integer) -> Ratio fails DivisionByZero {
   Ratio.reduce(Point { top: numerator, bottom: denominator }) else fail DivisionByZero {}
 }

@@ -2,8 +2,10 @@
 import ./pattern { Pattern }
 import ./point { Point }
 import ./range { Range }
+import ./surd { Surd }
 
-pub type Source = pattern(Pattern, Int)
+// The Int is the position of the next term.
+pub type Source = pattern(Pattern, Int) | root(Surd)
 
 // Reads a term, and returns what that tells about the tail that begins with it.
 pub fn Source.read(edit self) -> Range {
@@ -13,6 +15,7 @@ pub fn Source.read(edit self) -> Range {
       term = pattern.term(position - 1) else panic("nothing is read after the last term")
       (term, pattern.ends_at(position - 1))
     }
+    :root(surd) => (surd.take_term(), false)
   }
 
   if is_last { return :exactly(Point.whole(term)) }

@@ -9,6 +9,7 @@ import ./bounds
 import ./core/form { Operator }
 import ./core/node { Node }
 import ./core/pattern { Pattern }
+import ./core/source { Rule }
 import ./core/surd { Surd }
 import ./expansion
 import ./ratio
@@ -21,6 +22,7 @@ pub type Outcome = expansion.Outcome
 pub type Progression = pattern.Progression
 pub type Ratio = ratio.Ratio
 pub type Step = expansion.Step
+pub type Term = source.Term
 
 pub data NegativeSquare {}
 
@@ -57,6 +59,12 @@ pub fn Number.patterned(start: [Int], cycle: [Progression]) -> Number fails Inva
 
 fn Number.from_pattern(take terms: Pattern) -> Number {
   Number { node: Node.reading(:pattern(terms, 0)) }
+}
+
+// An endless number with any other pattern. Its terms are `whole`, `term_at(1)`, `term_at(2)` and
+// so on, and each is asked for only when it's needed.
+pub fn Number.from_rule(whole: Int, take term_at: fn(Int) -> Term) -> Number {
+  Number { node: Node.reading(:rule(Rule { whole, term_at }, 0)) }
 }
 
 pub fn Number.sqrt(square: Int) -> Number fails NegativeSquare {

@@ -36,3 +36,18 @@ test "an earlier expansion can be resumed again" {
   expect saved.step().rest.step().ratio == Ratio(8, 3)
   expect saved.step().ratio == Ratio(3, 1)
 }
+
+fn square(position: Int) -> confrac.Term { position * position }
+
+expect outcomes(Number.from_rule(-5, square), 5) == "-5 1 4 9 16"
+
+fn twos_up_to(position: Int, last: Int) -> confrac.Term {
+  if position > last { panic("term {position} wasn't needed") }
+  2
+}
+
+test "a rule is only asked for the terms that are needed" {
+  // Four terms put it between 24/17 and 17/12, so a third more is between 89/51 and 7/4.
+  number = Number.from_rule(1, twos_up_to(_, 3)).add(Number.ratio(1, 3))
+  expect outcomes(number, 4) == "1 1 2 1"
+}

@@ -1,4 +1,5 @@
 // Where a number's true value lies.
+import ./core/closest { Limits, closest }
 import ./core/convergents { Convergents }
 import ./core/range { Range }
 import ./ratio { Ratio }
@@ -24,6 +25,23 @@ pub fn Bounds.contains(self, value: Ratio) -> Bool {
     :between(low, high) => low.compare(value) < 0 and value.compare(high) < 0
     :unbounded => true
   }
+}
+
+// Returns the ratio within the limits that's closest to the true value, if the bounds settle it.
+// A larger value never has a smaller closest ratio, so they do if both their ends agree.
+internal fn Bounds.best_ratio(self, limits: Limits) -> Ratio? {
+  match self {
+    :exactly(value) => closest_ratio(value, limits)
+    :between(low, high) => {
+      best = closest_ratio(low, limits)
+      if best == closest_ratio(high, limits) { best } else { none }
+    }
+    :unbounded => none
+  }
+}
+
+fn closest_ratio(value: Ratio, limits: Limits) -> Ratio {
+  Ratio.reduce(closest(value.point(), limits)) else panic("0/1 is closer than infinity")
 }
 
 // Returns the bounds of a number that begins with the given terms, and has a tail in this range.

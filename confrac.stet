@@ -6,18 +6,20 @@
 pub module
 
 import ./bounds
+import ./core/closest { Limits }
 import ./core/form { Operator }
 import ./core/node { Node }
 import ./core/pattern { Pattern }
 import ./core/source { Rule }
 import ./core/surd { Surd }
-import ./expansion
+import ./expansion { default_work_limit }
 import ./ratio
 
 pub type Bounds = bounds.Bounds
 pub type DivisionByZero = ratio.DivisionByZero
 pub type Expansion = expansion.Expansion
 pub type InvalidTerms = pattern.InvalidTerms
+pub type Limit = closest.Limit
 pub type Outcome = expansion.Outcome
 pub type Progression = pattern.Progression
 pub type Ratio = ratio.Ratio
@@ -28,6 +30,13 @@ pub data NegativeSquare {}
 
 NegativeSquare is Shown {
   fn text(self) -> Text { "a negative number has no square root" }
+}
+
+// The work limit was reached while more than one ratio could still be the best.
+pub data Unsettled { bounds: Bounds }
+
+Unsettled is Shown {
+  fn text(self) -> Text { "the work limit was reached with the value {@bounds}" }
 }
 
 // A real number, held exactly.
@@ -95,3 +104,21 @@ fn Number.combine(take self, operator: Operator, take other: Number) -> Number {
 
 // Returns an expansion that's ready to give this number's first term.
 pub fn Number.expand(take self) -> Expansion { Expansion.new(take @node) }
+
+// Returns the ratio that's closest to this number, of all those within the limits. That isn't
+// always one that a step gives. A tie goes to the smaller denominator, and then to the one nearer
+// zero. `max_numerator` ignores the sign, and `work_limit` is for each term, as in a step.
+pub fn Number.best_ratio(
+  self,
+  max_denominator: Limit,
+  max_numerator: Limit? = none,
+  work_limit: Size = default_work_limit,
+) -> Ratio fails DivisionByZero | Unsettled {
+  limits = Limits { top: max_numerator, bottom: max_denominator }
+  var step = @expand().step(work_limit)
+  loop {
+    if step.bounds.best_ratio(limits) is some(best) { return best }
+    if step.outcome is :unsettled { fail Unsettled { bounds: step.bounds } }
+    step = step.rest.step(work_limit)
+  }
+}

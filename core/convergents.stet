@@ -3,7 +3,7 @@ import big { Integer }
 import ./point { Point, blend, scale_and_add }
 
 // `latest` is infinite until there's a term.
-pub type Convergents { pub readonly latest: Point, previous: Point }
+pub type Convergents { pub readonly latest: Point, pub readonly previous: Point }
 
 pub fn Convergents.new() -> Convergents {
   Convergents { latest: Point.infinity(), previous: Point.of(0, 1) }

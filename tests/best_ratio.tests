@@ -1,0 +1,68 @@
+import confrac { DivisionByZero, Limit, Number, Ratio, Unsettled }
+import ./helpers { e, root_two }
+
+fn pi() -> Number { Number.finite([3, 7, 15, 1, 292, 1, 1, 1, 2]) }
+
+expect pi().best_ratio(100) == Ratio(311, 99)
+expect pi().best_ratio(1000) == Ratio(355, 113)
+expect pi().best_ratio(200, max_numerator: 200) == Ratio(179, 57)
+expect e().best_ratio(1) == Ratio(3, 1)
+expect root_two().add(Number.ratio(1, 3)).best_ratio(100) == Ratio(173, 99)
+expect e().div(Number.whole(0)).best_ratio(9) fails DivisionByZero {}
+
+test "the limits may be as large as an Int" {
+  best = root_two().best_ratio(Int.max_value(), Int.max_value())
+  expect best == Ratio(6_882_627_592_338_442_563, 4_866_752_642_924_153_522)
+}
+
+test "the best ratio can be certain when no term is" {
+  expect root_two().mul(root_two()).best_ratio(1000, work_limit: 50) == Ratio(2, 1)
+}
+
+test "a tie that can't be settled fails with the bounds" {
+  half = root_two().mul(root_two()).div(Number.whole(4))
+  expect half.best_ratio(1, work_limit: 4) fails Unsettled { bounds: :between(_, _) }
+}
+
+// Tries every ratio, in the order that wins a tie.
+fn best_by_search(top: Int, bottom: Int, max_denominator: Int, max_numerator: Int) -> Ratio {
+  var best_top = 0, best_bottom = 1
+  for q in 1..=max_denominator {
+    for size in 0..=max_numerator {
+      for p in [size, -size] {
+        error = (top * q - p * bottom).abs() * best_bottom
+        if error < (top * best_bottom - best_top * bottom).abs() * q {
+          (best_top, best_bottom) = (p, q)
+        }
+      }
+    }
+  }
+
+  Ratio(best_top, best_bottom)
+}
+
+test "every small case agrees with a search" {
+  for top in -25..=25 {
+    for bottom in 1..=12 {
+      number = Number.ratio(top, bottom)
+      for limit in 1..=7 {
+        expect number.best_ratio(limit) == best_by_search(top, bottom, limit, 25)
+        for max_numerator in [1, 2, 5] {
+          expected = best_by_search(top, bottom, limit, max_numerator)
+          expect number.best_ratio(limit, max_numerator) == expected
+        }
+      }
+    }
+  }
+}
+
+type Teeth = Limit where it <= 60
+
+test "a sum's best ratio agrees with a search" (top: i8, denominator: Teeth, numerator: Teeth) {
+  number = root_two().add(Number.ratio(top, 20))
+
+  // 22619537/15994428 is within 10^-14 of the square root of 2.
+  near_top = 22_619_537 * 20 + Int(top) * 15_994_428
+  expected = best_by_search(near_top, 15_994_428 * 20, denominator, numerator)
+  expect number.best_ratio(denominator, numerator) == expected
+}

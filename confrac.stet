@@ -109,7 +109,7 @@ pub fn Number.expand(take self) -> Expansion { Expansion.new(take @node) }
 // always one that a step gives. A tie goes to the smaller denominator, and then to the one nearer
 // zero. `max_numerator` ignores the sign, and `work_limit` is for each term, as in a step.
 pub fn Number.best_ratio(
-  self,
+  take self,
   max_denominator: Limit,
   max_numerator: Limit? = none,
   work_limit: Size = default_work_limit,

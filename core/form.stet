@@ -26,16 +26,18 @@ pub fn Form.at(self, x: Point, y: Point) -> Point {
 }
 
 // Takes in a term of the left operand, by putting `term + 1 / x` in place of x.
-pub fn Form.with_left_term(self, term: Integer) -> Form {
-  Form { xy: scale_and_add(term, @xy, @y), x: scale_and_add(term, @x, @one), y: @xy, one: @x }
+pub fn Form.with_left_term(take self, term: Integer) -> Form {
+  (xy, x) = (scale_and_add(term, @xy, @y), scale_and_add(term, @x, @one))
+  Form { xy, x, y: @xy, one: @x }
 }
 
 // Takes in a term of the right operand, by putting `term + 1 / y` in place of y.
-pub fn Form.with_right_term(self, term: Integer) -> Form {
-  Form { xy: scale_and_add(term, @xy, @x), x: @xy, y: scale_and_add(term, @y, @one), one: @y }
+pub fn Form.with_right_term(take self, term: Integer) -> Form {
+  (xy, y) = (scale_and_add(term, @xy, @x), scale_and_add(term, @y, @one))
+  Form { xy, x: @xy, y, one: @y }
 }
 
 // Returns the form of what's left once the operation has given this term.
-pub fn Form.after(self, term: Integer) -> Form {
+pub fn Form.after(take self, term: Integer) -> Form {
   Form { xy: @xy.after(term), x: @x.after(term), y: @y.after(term), one: @one.after(term) }
 }

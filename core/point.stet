@@ -26,8 +26,9 @@ pub fn Point.gap_to(self, other: Point) -> Integer {
 pub fn Point.floor(self) -> Integer? { @top.div_rem_floor(@bottom)?.quotient }
 
 // Returns 1 / (self - term), which is what's left of a continued fraction after that term.
-pub fn Point.after(self, term: Integer) -> Point {
-  Point { top: @bottom, bottom: @top.sub(term.mul(@bottom)) }
+pub fn Point.after(take self, term: Integer) -> Point {
+  remainder = @top.sub(term.mul(@bottom))
+  Point { top: @bottom, bottom: remainder }
 }
 
 // Returns `weights.top * a + weights.bottom * b`, taking the tops and the bottoms separately.

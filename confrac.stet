@@ -67,7 +67,7 @@ pub fn Number.patterned(start: [Int], cycle: [Progression]) -> Number fails Inva
 }
 
 fn Number.from_pattern(take terms: Pattern) -> Number {
-  Number { node: Node.reading(:pattern(terms, 0)) }
+  Number { node: Node.reading(:pattern(Frozen.of(terms), 0)) }
 }
 
 // An endless number with any other pattern. Its terms are `whole`, `term_at(1)`, `term_at(2)` and
@@ -103,13 +103,13 @@ fn Number.combine(take self, operator: Operator, take other: Number) -> Number {
 }
 
 // Returns an expansion that's ready to give this number's first term.
-pub fn Number.expand(take self) -> Expansion { Expansion.new(take @node) }
+pub fn Number.expand(self) -> Expansion { Expansion.new(@node) }
 
 // Returns the ratio that's closest to this number, of all those within the limits. That isn't
 // always one that a step gives. A tie goes to the smaller denominator, and then to the one nearer
 // zero. `max_numerator` ignores the sign, and `work_limit` is for each term, as in a step.
 pub fn Number.best_ratio(
-  take self,
+  self,
   max_denominator: Limit,
   max_numerator: Limit? = none,
   work_limit: Size = default_work_limit,

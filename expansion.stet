@@ -26,10 +26,10 @@ internal fn Expansion.new(take number: Node) -> Expansion {
 
 // Works out the next term, by reading as few input terms as it can, and at most `work_limit`.
 // It fails if some divisor turns out to be exactly zero.
-pub fn Expansion.step(take self, work_limit: Size = default_work_limit) -> Step
-    fails DivisionByZero {
-  outcome = @advance(work_limit)
-  Step { outcome, ratio: Ratio.reduce(@given.latest), bounds: @bounds(), rest: self }
+pub fn Expansion.step(self, work_limit: Size = default_work_limit) -> Step fails DivisionByZero {
+  var rest = copy self
+  outcome = rest.advance(work_limit)
+  Step { outcome, ratio: Ratio.reduce(rest.given.latest), bounds: rest.bounds(), rest }
 }
 
 fn Expansion.bounds(self) -> Bounds { Bounds.of(@given, @tail.range) }

@@ -10,8 +10,9 @@ pub type Term = Int where it >= 1
 
 pub data Rule { whole: Int, term_at: fn(Int) -> Term }
 
-// Each Int is the position of the next term.
-pub type Source = pattern(Pattern, Int) | rule(Rule, Int) | root(Surd)
+// Each Int is the position of the next term. A pattern is shared, since each step copies its
+// inputs.
+pub type Source = pattern(Frozen<Pattern>, Int) | rule(Rule, Int) | root(Surd)
 
 // Reads a term, and returns what that tells about the tail that begins with it.
 pub fn Source.read(edit self) -> Range {

@@ -1,8 +1,11 @@
 // The fractions that the arithmetic works with. They aren't reduced, and they can be infinite.
 import big { Integer }
+import ./pair { Pair }
 
 // Stands for top / bottom. 1/0 is infinity, which is what's left of a number after its last term.
 pub data Point { top: Integer, bottom: Integer }
+
+pub spec fn Point.value(self) -> Pair { Pair { top: @top.value(), bottom: @bottom.value() } }
 
 pub fn Point.of(top: Int, bottom: Int) -> Point {
   Point { top: Integer.from_int(top), bottom: Integer.from_int(bottom) }
@@ -19,20 +22,31 @@ pub fn Point.flipped(self) -> Point { Point { top: @top.neg(), bottom: @bottom.n
 
 // Returns the top of `other - self`. It's positive if other is larger, unless a bottom is negative.
 pub fn Point.gap_to(self, other: Point) -> Integer {
+  claim result.value() == @value().gap_to(other.value())
+
   other.top.mul(@bottom).sub(@top.mul(other.bottom))
 }
 
 // Returns the largest whole number that isn't above this one, or none for infinity.
-pub fn Point.floor(self) -> Integer? { @top.div_rem_floor(@bottom)?.quotient }
+pub fn Point.floor(self) -> Integer? {
+  claim (result is none) == (@bottom.value() == 0)
+  claim if result is some(floor) and @bottom.value() > 0 { @value().has_floor(floor.value()) }
+
+  @top.div_rem_floor(@bottom)?.quotient
+}
 
 // Returns 1 / (self - term), which is what's left of a continued fraction after that term.
 pub fn Point.after(take self, term: Integer) -> Point {
+  claim result.value() == (old self).value().after(term.value())
+
   remainder = @top.sub(term.mul(@bottom))
   Point { top: @bottom, bottom: remainder }
 }
 
 // Returns `weights.top * a + weights.bottom * b`, taking the tops and the bottoms separately.
 pub fn blend(weights: Point, a: Point, b: Point) -> Point {
+  claim result.value() == weights.value().blend(a.value(), b.value())
+
   Point {
     top: weights.top.mul(a.top).add(weights.bottom.mul(b.top)),
     bottom: weights.top.mul(a.bottom).add(weights.bottom.mul(b.bottom)),

@@ -1,5 +1,6 @@
 // What's known about a number's tail, which is the part after the terms that it has given.
 import big { Integer }
+import ./pair { Pair }
 import ./point { Point }
 
 // No bottom here is negative. `between` leaves out both ends, and only its high end can be
@@ -7,8 +8,26 @@ import ./point { Point }
 // `undefined` is what a division by zero gives.
 pub type Range = unknown | undefined | exactly(Point) | between(Point, Point)
 
+pub spec fn Range.holds(self, value: Pair) -> Bool {
+  value.is_upright() and match self {
+    :unknown => true
+    :undefined => false
+    :exactly(point) => point.value().is_upright() and point.value().gap_to(value) == 0
+    :between(low, high) => low.value().is_upright()
+      and high.value().is_upright()
+      and low.value().gap_to(value) > 0
+      and value.gap_to(high.value()) > 0
+  }
+}
+
 // Returns the first term of the tail, if all the values in the range agree on it.
 pub fn Range.certain_term(self) -> Integer? {
+  claim if result is some(term) {
+    every value: Pair {
+      if @holds(value) { value.has_floor(term.value()) }
+    }
+  }
+
   match self {
     :unknown | :undefined => none
     :exactly(point) => point.floor()
@@ -21,6 +40,15 @@ pub fn Range.certain_term(self) -> Integer? {
 
 // If the next term is certain, returns it, and becomes the range of the tail after it.
 pub fn Range.take_term(edit self) -> Integer? {
+  claim if result is none { self == old self }
+  claim if result is some(term) {
+    every value: Pair {
+      if (old self).holds(value) {
+        value.has_floor(term.value()) and @holds(value.after(term.value()))
+      }
+    }
+  }
+
   term = try @certain_term()
   match self {
     :unknown | :undefined => {}

@@ -1,0 +1,27 @@
+// The exact fractions that claims are stated in. Nothing here is built into a program.
+
+// Stands for top / bottom, as a Point does.
+pub spec data Pair { top: Int, bottom: Int }
+
+// Positive if `other` is larger, as long as both are upright.
+pub spec fn Pair.gap_to(self, other: Pair) -> Int { other.top * @bottom - @top * other.bottom }
+
+// A finite value with a positive bottom, or plus infinity.
+pub spec fn Pair.is_upright(self) -> Bool { @bottom > 0 or (@bottom == 0 and @top > 0) }
+
+pub spec fn Pair.flipped(self) -> Pair { Pair { top: -@top, bottom: -@bottom } }
+
+// The whole part of a continued fraction with this value.
+pub spec fn Pair.has_floor(self, term: Int) -> Bool {
+  term * @bottom <= @top < (term + 1) * @bottom
+}
+
+// 1 / (self - term).
+pub spec fn Pair.after(self, term: Int) -> Pair {
+  Pair { top: @bottom, bottom: @top - term * @bottom }
+}
+
+// `@top * a + @bottom * b`, taking the tops and the bottoms separately.
+pub spec fn Pair.blend(self, a: Pair, b: Pair) -> Pair {
+  Pair { top: @top * a.top + @bottom * b.top, bottom: @top * a.bottom + @bottom * b.bottom }
+}

@@ -1,5 +1,8 @@
 // What a form's values at the ends of its operands' ranges say about all the values in between.
+part proofs/corners
+
 import ./form { Form }
+import ./pair { Pair, order_is_transitive }
 import ./point { Point }
 import ./range { Range }
 
@@ -8,22 +11,77 @@ pub type Side = left | right
 // Each name has the left operand's end first.
 pub type Corners { low_low: Point, low_high: Point, high_low: Point, high_high: Point }
 
+// If none of the first four is negative, nor is `inside`, and it's zero only if they all are.
+spec fn agree(a: Int, b: Int, c: Int, d: Int, inside: Int) -> Bool {
+  not (a >= 0 and b >= 0 and c >= 0 and d >= 0)
+    or (inside >= 0 and (inside > 0) == (a > 0 or b > 0 or c > 0 or d > 0))
+}
+
+spec fn Corners.agree_on(self, value: Pair, probe: Pair) -> Bool {
+  agree(
+    probe.gap_to(@low_low.value()),
+    probe.gap_to(@low_high.value()),
+    probe.gap_to(@high_low.value()),
+    probe.gap_to(@high_high.value()),
+    probe.gap_to(value),
+  )
+}
+
+// The value is above any probe that the corners are above, so it's somewhere among them.
+pub spec fn Corners.surround(self, value: Pair) -> Bool {
+  every probe: Pair { @agree_on(value, probe) }
+}
+
 // Returns none unless both ranges are known.
 pub fn Corners.of(form: Form, left: Range, right: Range) -> Corners? {
+  claim (result is not none) == (left.is_known() and right.is_known())
+  claim if result is some(corners) {
+    every x: Pair, y: Pair {
+      if left.holds(x) and right.holds(y) { corners.surround(form.value_at(x, y)) }
+    }
+  }
+
   (left_low, left_high) = try left.ends()
   (right_low, right_high) = try right.ends()
-  Corners {
+  corners = Corners {
     low_low: form.at(left_low, right_low),
     low_high: form.at(left_low, right_high),
     high_low: form.at(left_high, right_low),
     high_high: form.at(left_high, right_high),
   }
+
+  prove every x: Pair, y: Pair, probe: Pair {
+    if left.holds(x) and right.holds(y) { corners.agree_on(form.value_at(x, y), probe) }
+  } by {
+    corners_decide(form, left, right, x, y, probe)
+  }
+
+  corners
 }
 
 // Returns the range of the form's values. Unless its bottom passes through zero, a form only rises
 // or only falls as one operand grows, so its extremes are at the corners.
 pub fn Corners.range(self) -> Range {
-  if @all(corner => not corner.is_finite()) { return :undefined }
+  claim every value: Pair {
+    if @surround(value) {
+      match result {
+        :unknown => true
+        :undefined => value.bottom == 0
+        else => value.bottom != 0 and (result.holds(value) or result.holds(value.flipped()))
+      }
+    }
+  }
+
+  if @all(corner => not corner.is_finite()) {
+    prove every value: Pair {
+      if @surround(value) { value.bottom == 0 }
+    } by {
+      prove @agree_on(value, Pair { top: -1, bottom: 0 })
+    }
+
+    return :undefined
+  }
+
   if @all(is_upright) { return @span() }
 
   flipped = Corners {
@@ -31,6 +89,12 @@ pub fn Corners.range(self) -> Range {
     low_high: @low_high.flipped(),
     high_low: @high_low.flipped(),
     high_high: @high_high.flipped(),
+  }
+
+  prove every value: Pair, probe: Pair {
+    if @surround(value) { flipped.agree_on(value.flipped(), probe) }
+  } by {
+    prove @agree_on(value, probe.flipped())
   }
 
   if flipped.all(is_upright) { flipped.span() } else { :unknown }
@@ -42,19 +106,43 @@ fn Corners.all(self, test: fn(Point) -> Bool) -> Bool {
 
 // Returns true if the point can be an end of a Range.
 fn is_upright(point: Point) -> Bool {
+  claim result == point.value().is_upright()
+
   if point.is_finite() { point.bottom.sign() > 0 } else { point.top.sign() > 0 }
 }
 
-// All the corners have to be upright.
 fn Corners.span(self) -> Range {
+  proved require @all(is_upright) and not @all(corner => not corner.is_finite())
+  claim result.is_known()
+  claim every value: Pair {
+    if @surround(value) { value.bottom > 0 and result.holds(value) }
+  }
+
   (low_a, high_a) = in_order(@low_low, @high_high)
   (low_b, high_b) = in_order(@low_high, @high_low)
   (low, _) = in_order(low_a, low_b)
   (_, high) = in_order(high_a, high_b)
+  proof extremes(
+    low_a.value(),
+    high_a.value(),
+    low_b.value(),
+    high_b.value(),
+    low.value(),
+    high.value(),
+  )
+  prove every value: Pair {
+    if @surround(value) { is_inside(value, low.value(), high.value()) }
+  } by {
+    between_extremes(self, low.value(), high.value(), value)
+  }
+
   if low.gap_to(high).is_zero() { :exactly(low) } else { :between(low, high) }
 }
 
 fn in_order(a: Point, b: Point) -> (Point, Point) {
+  claim result == (a, b) or result == (b, a)
+  claim result.0.value().gap_to(result.1.value()) >= 0
+
   if a.gap_to(b).negative { (b, a) } else { (a, b) }
 }
 

@@ -25,3 +25,12 @@ pub spec fn Pair.after(self, term: Int) -> Pair {
 pub spec fn Pair.blend(self, a: Pair, b: Pair) -> Pair {
   Pair { top: @top * a.top + @bottom * b.top, bottom: @top * a.bottom + @bottom * b.bottom }
 }
+
+pub proof fn order_is_transitive(a: Pair, b: Pair, c: Pair) {
+  require a.is_upright(), b.is_upright(), c.is_upright()
+  require a.gap_to(b) >= 0, b.gap_to(c) >= 0
+  claim a.gap_to(c) >= 0
+  claim if a.gap_to(b) > 0 or b.gap_to(c) > 0 { a.gap_to(c) > 0 }
+
+  prove b.bottom * a.gap_to(c) == c.bottom * a.gap_to(b) + a.bottom * b.gap_to(c)
+}

@@ -20,6 +20,16 @@ pub spec fn Range.holds(self, value: Pair) -> Bool {
   }
 }
 
+pub spec fn Range.is_known(self) -> Bool { self is :exactly(_) | :between(_, _) }
+
+pub spec fn Range.low(self) -> Pair {
+  if self is :exactly(end) | :between(end, _) { end.value() } else { Pair { top: 0, bottom: 0 } }
+}
+
+pub spec fn Range.high(self) -> Pair {
+  if self is :exactly(end) | :between(_, end) { end.value() } else { Pair { top: 0, bottom: 0 } }
+}
+
 // Returns the first term of the tail, if all the values in the range agree on it.
 pub fn Range.certain_term(self) -> Integer? {
   claim if result is some(term) {

@@ -63,13 +63,7 @@ pub fn Corners.of(form: Form, left: Range, right: Range) -> Corners? {
 // or only falls as one operand grows, so its extremes are at the corners.
 pub fn Corners.range(self) -> Range {
   claim every value: Pair {
-    if @surround(value) {
-      match result {
-        :unknown => true
-        :undefined => value.bottom == 0
-        else => value.bottom != 0 and (result.holds(value) or result.holds(value.flipped()))
-      }
-    }
+    if @surround(value) { result.describes(value) }
   }
 
   if @all(corner => not corner.is_finite()) {

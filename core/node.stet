@@ -1,7 +1,10 @@
 // A number that's partly worked out: an input, or an operation on two more such numbers.
+part proofs/node
+
 import big { Integer }
 import ./corners { Corners, Side }
 import ./form { Form, Operator }
+import ./pair { Pair }
 import ./point { Point }
 import ./range { Range }
 import ./source { Source }
@@ -14,35 +17,140 @@ type Feed = nothing | source(Source) | operation(Operation)
 
 type Operation { form: Form, left: Node, right: Node, to_read: Side }
 
-pub fn Node.exact(take value: Point) -> Node { Node { range: :exactly(value), feed: :nothing } }
+// The node's tail has this value, for some inputs that agree with the next `depth` terms of each
+// source. These values close in on the true one as the depth grows, so a claim about all of them
+// is one about the true value, even if that's irrational.
+pub spec fn Node.may_be(self, value: Pair, depth: Int) -> Bool {
+  opaque
+  any parts: Parts { @may_be_made_of(parts, value, depth) }
+}
 
-pub fn Node.reading(take source: Source) -> Node { Node { range: :unknown, feed: :source(source) } }
+// The values of a node's operands, and of theirs in turn.
+spec type Parts = single | operands(Pair, Parts, Pair, Parts)
+
+spec fn Node.may_be_made_of(self, parts: Parts, value: Pair, depth: Int) -> Bool {
+  @range.holds(value) and match @feed {
+    :nothing => true
+    :source(source) => if @is_waiting() {
+      term = @range.low().top
+      @range.low().bottom == 1
+        and @range.high() == Pair { top: term + 1, bottom: 1 }
+        and source.may_be(value.after(term), depth)
+    } else {
+      value.bottom > 0 and @range is not :exactly(_) and source.may_be(value, depth)
+    }
+    :operation(operation) => value.bottom > 0
+      and @range is not :exactly(_)
+      and not operation.left.is_waiting()
+      and not operation.right.is_waiting()
+      and parts is :operands(x, x_parts, y, y_parts)
+      and operation.left.may_be_made_of(x_parts, x, depth)
+      and operation.right.may_be_made_of(y_parts, y, depth)
+      and operation.form.value_at(x, y).upright() == value
+  }
+}
+
+// The node is an input that has read a term, and not yet given it.
+pub spec fn Node.is_waiting(self) -> Bool {
+  @feed is :source(_) and @range is :between(_, high) and high.bottom.value() != 0
+}
+
+spec fn Operation.may_be(self, value: Pair, depth: Int) -> Bool {
+  any x: Pair, y: Pair {
+    @left.may_be(x, depth) and @right.may_be(y, depth) and @form.value_at(x, y) == value
+  }
+}
+
+pub fn Node.exact(take value: Point) -> Node {
+  claim every depth: Int {
+    if (old value).value().is_upright() { result.may_be((old value).value(), depth) }
+  }
+
+  Node { range: :exactly(value), feed: :nothing }
+}
+
+pub fn Node.reading(take source: Source) -> Node {
+  claim every value: Pair, depth: Int {
+    result.may_be(value, depth) == (value.bottom > 0 and (old source).may_be(value, depth))
+  }
+
+  Node { range: :unknown, feed: :source(source) }
+}
 
 // Neither operand may have given a term yet.
 pub fn Node.combine(take left: Node, operator: Operator, take right: Node) -> Node {
+  claim every x: Pair, y: Pair, depth: Int {
+    if (old left).may_be(x, depth) and (old right).may_be(y, depth) {
+      result.range.describes(operator.apply(x, y))
+        and (operator.apply(x, y).bottom == 0
+          or result.may_be(operator.apply(x, y).upright(), depth))
+    }
+  }
+
   var operation = Operation { form: Form.of(operator), left, right, to_read: :left }
+  prove every x: Pair, y: Pair, depth: Int {
+    if operation.left.may_be(x, depth) and operation.right.may_be(y, depth) {
+      operation.may_be(operator.apply(x, y), depth)
+    }
+  }
+
+  spec start = operation
   range = operation.catch_up()
-  Node { range, feed: if range.is_final() { :nothing } else { :operation(operation) } }
+  node = Node { range, feed: if range.is_final() { :nothing } else { :operation(operation) } }
+  prove every value: Pair, depth: Int {
+    if start.may_be(value, depth) and value.bottom != 0 { node.may_be(value.upright(), depth) }
+  } by {
+    prove node.range.holds(value.upright())
+    prove value.upright() == value or value.upright().flipped() == value
+    prove node.may_be_here(value.upright(), depth)
+  }
+
+  node
 }
 
 // Returns the next term if it's certain, and moves on to the tail after it. It reads nothing.
 pub fn Node.take_term(edit self) -> Integer? {
+  claim result == (old @range).certain_term()
+  claim if result is none { identical(self, old self) }
+  claim every value: Pair, depth: Int {
+    if (old self).may_be(value, depth) {
+      not @is_waiting()
+        and if result is some(term) {
+          value.has_floor(term.value()) and @may_be(value.after(term.value()), depth)
+        }
+    }
+  }
+
   term = try @range.take_term()
   if edit @feed is :operation(operation) { operation.form = operation.form.after(term) }
+  prove every value: Pair, depth: Int {
+    if (old self).may_be(value, depth) and old @feed is :operation(_) {
+      @may_be(value.after(term.value()), depth)
+    }
+  } by {
+    gives_term(old self, self, term.value(), value, depth)
+  }
+
   term
 }
 
 // Reads exactly one input term. Any certain terms have to be taken first.
 pub fn Node.read(edit self) {
+  claim every value: Pair, depth: Int {
+    if depth > 0 and (old self).may_be(value, depth) and not (old self).is_waiting() {
+      @may_be(value, depth - 1)
+    }
+  }
+
   match edit @feed {
     :nothing => panic("a number that's exact or undefined is never read")
-    :source(source) => @range = source.read()
+    :source(source) => {
+      reading = source.read()
+      @range = reading.range()
+      source = reading.rest
+    }
     :operation(operation) => {
-      match operation.to_read {
-        :left => operation.left.read()
-        :right => operation.right.read()
-      }
-
+      operation.read()
       @range = operation.catch_up()
     }
   }
@@ -50,13 +158,56 @@ pub fn Node.read(edit self) {
   if @range.is_final() { @feed = :nothing }
 }
 
+fn Operation.read(edit self) {
+  claim every value: Pair, depth: Int {
+    if depth > 0
+        and (old self).may_be(value, depth)
+        and not (old @left).is_waiting()
+        and not (old @right).is_waiting() {
+      @may_be(value, depth - 1)
+    }
+  }
+
+  prove every x: Pair, depth: Int {
+    if @left.may_be(x, depth) { @left.may_be(x, depth - 1) }
+  } by {
+    fewer_terms(@left, x, depth)
+  }
+
+  prove every y: Pair, depth: Int {
+    if @right.may_be(y, depth) { @right.may_be(y, depth - 1) }
+  } by {
+    fewer_terms(@right, y, depth)
+  }
+
+  match @to_read {
+    :left => @left.read()
+    :right => @right.read()
+  }
+}
+
 // Takes in the operands' certain terms, chooses which to read next, and returns the new range.
 //
 // It uses the operands' ranges as well as their terms. So an operand that's stuck on a term, as the
 // square of a square root is, doesn't hold up a result that doesn't depend on that term.
 fn Operation.catch_up(edit self) -> Range {
-  while @left.take_term() is some(term) { @form = @form.with_left_term(term) }
-  while @right.take_term() is some(term) { @form = @form.with_right_term(term) }
+  claim every value: Pair, depth: Int {
+    if (old self).may_be(value, depth) {
+      @may_be(value, depth)
+        and result.describes(value)
+        and not @left.is_waiting()
+        and not @right.is_waiting()
+    }
+  }
+
+  loop {
+    invariant every value: Pair, depth: Int {
+      if (old self).may_be(value, depth) { @may_be(value, depth) }
+    }
+
+    if not @take_operand_term() { break }
+  }
+
   if @left.range is :undefined or @right.range is :undefined { return :undefined }
 
   corners = Corners.of(@form, @left.range, @right.range) else {
@@ -66,4 +217,22 @@ fn Operation.catch_up(edit self) -> Range {
 
   @to_read = corners.wider_side()
   corners.range()
+}
+
+// Moves one certain term from an operand into the form. Returns false if neither has one.
+fn Operation.take_operand_term(edit self) -> Bool {
+  claim every value: Pair, depth: Int {
+    if (old self).may_be(value, depth) {
+      @may_be(value, depth) and (result or not (@left.is_waiting() or @right.is_waiting()))
+    }
+  }
+
+  if @left.take_term() is some(term) {
+    @form = @form.with_left_term(term)
+    return true
+  }
+
+  term = @right.take_term() else return false
+  @form = @form.with_right_term(term)
+  true
 }

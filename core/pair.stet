@@ -11,6 +11,10 @@ pub spec fn Pair.is_upright(self) -> Bool { @bottom > 0 or (@bottom == 0 and @to
 
 pub spec fn Pair.flipped(self) -> Pair { Pair { top: -@top, bottom: -@bottom } }
 
+pub spec fn Pair.upright(self) -> Pair {
+  if @bottom < 0 { @flipped() } else { self }
+}
+
 // The whole part of a continued fraction with this value.
 pub spec fn Pair.has_floor(self, term: Int) -> Bool {
   term * @bottom <= @top < (term + 1) * @bottom
@@ -33,4 +37,15 @@ pub proof fn order_is_transitive(a: Pair, b: Pair, c: Pair) {
   claim if a.gap_to(b) > 0 or b.gap_to(c) > 0 { a.gap_to(c) > 0 }
 
   prove b.bottom * a.gap_to(c) == c.bottom * a.gap_to(b) + a.bottom * b.gap_to(c)
+}
+
+pub proof fn floor_is_shared(low: Pair, value: Pair, high: Pair, term: Int) {
+  require low.has_floor(term), value.is_upright(), high.is_upright()
+  require low.gap_to(value) > 0,
+    value.gap_to(high) > 0,
+    Pair { top: term + 1, bottom: 1 }.gap_to(high) <= 0
+  claim value.has_floor(term)
+
+  order_is_transitive(Pair { top: term, bottom: 1 }, low, value)
+  order_is_transitive(value, high, Pair { top: term + 1, bottom: 1 })
 }

@@ -11,7 +11,11 @@ pub fn Point.of(top: Int, bottom: Int) -> Point {
   Point { top: Integer.from_int(top), bottom: Integer.from_int(bottom) }
 }
 
-pub fn Point.whole(number: Integer) -> Point { Point { top: number, bottom: Integer.from_int(1) } }
+pub fn Point.whole(number: Integer) -> Point {
+  claim result.value() == Pair { top: number.value(), bottom: 1 }
+
+  Point { top: number, bottom: Integer.from_int(1) }
+}
 
 pub fn Point.infinity() -> Point { Point.of(1, 0) }
 
@@ -31,6 +35,7 @@ pub fn Point.gap_to(self, other: Point) -> Integer {
 pub fn Point.floor(self) -> Integer? {
   claim (result is none) == (@bottom.value() == 0)
   claim if result is some(floor) and @bottom.value() > 0 { @value().has_floor(floor.value()) }
+  claim if result is some(floor) and @bottom.value() == 1 { floor.value() == @top.value() }
 
   @top.div_rem_floor(@bottom)?.quotient
 }

@@ -1,6 +1,6 @@
 // What's known about a number's tail, which is the part after the terms that it has given.
 import big { Integer }
-import ./pair { Pair }
+import ./pair { Pair, floor_is_shared }
 import ./point { Point }
 
 // No bottom here is negative. `between` leaves out both ends, and only its high end can be
@@ -20,6 +20,15 @@ pub spec fn Range.holds(self, value: Pair) -> Bool {
   }
 }
 
+// The range is true of a result, whose bottom may have either sign, or be zero.
+pub spec fn Range.describes(self, value: Pair) -> Bool {
+  match self {
+    :unknown => true
+    :undefined => value.bottom == 0
+    :exactly(_) | :between(_, _) => value.bottom != 0 and (@holds(value) or @holds(value.flipped()))
+  }
+}
+
 pub spec fn Range.is_known(self) -> Bool { self is :exactly(_) | :between(_, _) }
 
 pub spec fn Range.low(self) -> Pair {
@@ -32,6 +41,12 @@ pub spec fn Range.high(self) -> Pair {
 
 // Returns the first term of the tail, if all the values in the range agree on it.
 pub fn Range.certain_term(self) -> Integer? {
+  // A term is only held back if the range reaches across a whole number.
+  claim if self is :exactly(point) and point.is_finite() { result is not none }
+  claim if result is none and self is :between(low, high) and low.floor() is some(floor) {
+    Pair { top: floor.value() + 1, bottom: 1 }.gap_to(high.value()) > 0
+  }
+
   claim if result is some(term) {
     every value: Pair {
       if @holds(value) { value.has_floor(term.value()) }
@@ -43,7 +58,17 @@ pub fn Range.certain_term(self) -> Integer? {
     :exactly(point) => point.floor()
     :between(low, high) => {
       term = try low.floor()
-      if high.gap_to(Point.whole(term.add_int(1))).negative { none } else { term }
+      next_whole = Point.whole(term.add_int(1))
+      prove next_whole.value() == Pair { top: term.value() + 1, bottom: 1 }
+      prove every value: Pair {
+        if @holds(value) and next_whole.value().gap_to(high.value()) <= 0 {
+          value.has_floor(term.value())
+        }
+      } by {
+        floor_is_shared(low.value(), value, high.value(), term.value())
+      }
+
+      if next_whole.gap_to(high).sign() > 0 { none } else { term }
     }
   }
 }

@@ -1,6 +1,10 @@
 // Where a number's true value lies.
+part proofs/bounds
+
 import ./core/closest { Limits, closest }
 import ./core/convergents { Convergents }
+import ./core/pair { Pair, order_is_transitive }
+import ./core/point { Point }
 import ./core/range { Range }
 import ./ratio { Ratio }
 
@@ -18,8 +22,19 @@ pub Bounds is Shown {
   }
 }
 
+internal spec fn Bounds.holds(self, value: Pair) -> Bool {
+  match self {
+    :exactly(exact) => value.bottom > 0 and exact.value().gap_to(value) == 0
+    :between(low, high) =>
+      value.bottom > 0 and low.value().gap_to(value) > 0 and value.gap_to(high.value()) > 0
+    :unbounded => true
+  }
+}
+
 // Returns true if the true value could be this one.
 pub fn Bounds.contains(self, value: Ratio) -> Bool {
+  claim result == @holds(value.value())
+
   match self {
     :exactly(exact) => value.compare(exact) == 0
     :between(low, high) => low.compare(value) < 0 and value.compare(high) < 0
@@ -46,15 +61,41 @@ fn closest_ratio(value: Ratio, limits: Limits) -> Ratio {
 
 // Returns the bounds of a number that begins with the given terms, and has a tail in this range.
 internal fn Bounds.of(given: Convergents, tail: Range) -> Bounds {
+  claim every value: Pair {
+    if tail.holds(value) { result.holds(given.value_with(value)) }
+  }
+
   match tail {
     :unknown | :undefined => :unbounded
-    :exactly(point) => :exactly(Ratio.reduce(given.with_tail(point)) else return :unbounded)
+    :exactly(point) => {
+      exact = finite_end(given, point) else return :unbounded
+      prove every value: Pair {
+        if tail.holds(value) { Bounds.exactly(exact).holds(given.value_with(value)) }
+      } by {
+        same_tail(given, point.value(), value, exact.value())
+      }
+
+      :exactly(exact)
+    }
     :between(low, high) => {
-      a = Ratio.reduce(given.with_tail(low)) else return :unbounded
-      b = Ratio.reduce(given.with_tail(high)) else return :unbounded
+      a = finite_end(given, low) else return :unbounded
+      b = finite_end(given, high) else return :unbounded
+      prove every value: Pair {
+        if tail.holds(value) { is_between(a.value(), given.value_with(value), b.value()) }
+      } by {
+        tail_between(given, low.value(), value, high.value(), a.value(), b.value())
+      }
 
       // Each term reverses the order.
       if a.compare(b) < 0 { :between(a, b) } else { :between(b, a) }
     }
   }
+}
+
+fn finite_end(given: Convergents, tail: Point) -> Ratio? {
+  claim if result is some(end) { is_end(given.value_with(tail.value()), end.value()) }
+
+  end = given.with_tail(tail)
+  if end.bottom.sign() < 0 { panic("a tail is positive once a term has been given") }
+  Ratio.reduce(end)
 }

@@ -1,5 +1,6 @@
 // The ratios that users see, which are always in lowest terms.
 import big { Integer }
+import ./core/pair { Pair }
 import ./core/point { Point }
 
 pub data DivisionByZero {}
@@ -18,6 +19,10 @@ pub Ratio is Shown {
   fn text(self) -> Text { "{@numerator}/{@denominator}" }
 }
 
+internal spec fn Ratio.value(self) -> Pair {
+  Pair { top: @numerator.value(), bottom: @denominator.value() }
+}
+
 pub fn Ratio.new(numerator: Int, denominator: Int) -> Ratio fails DivisionByZero {
   Ratio.from_big(Integer.from_int(numerator), Integer.from_int(denominator))
 }
@@ -31,7 +36,11 @@ pub fn Ratio.from_big(numerator: Integer, denominator: Integer) -> Ratio fails D
 }
 
 // Returns -1, 0 or 1, as this ratio is less than, equal to or greater than `other`.
-pub fn Ratio.compare(self, other: Ratio) -> Int { other.point().gap_to(@point()).sign() }
+pub fn Ratio.compare(self, other: Ratio) -> Int {
+  claim result == other.value().gap_to(@value()).sign()
+
+  other.point().gap_to(@point()).sign()
+}
 
 // Returns the nearest float, or none if the ratio is too large for one.
 pub fn Ratio.to_float(self) -> F64? { @numerator.divide_to_float(@denominator) }
@@ -40,6 +49,9 @@ internal fn Ratio.point(self) -> Point { Point { top: @numerator, bottom: @denom
 
 // Returns the point in lowest terms, or none if it's infinite.
 internal fn Ratio.reduce(point: Point) -> Ratio? {
+  claim (result is none) == (point.value().bottom == 0)
+  claim if result is some(ratio) { ratio.value().gap_to(point.value()) == 0 }
+
   if not point.is_finite() { return none }
 
   common = point.top.magnitude.gcd(point.bottom.magnitude)
@@ -51,6 +63,8 @@ internal fn Ratio.reduce(point: Point) -> Ratio? {
 }
 
 fn divide_exactly(number: Integer, divisor: Integer) -> Integer {
+  claim result.value() * divisor.value() == number.value()
+
   division = number.div_rem_floor(divisor) else panic("a common divisor isn't zero")
   if not division.remainder.is_zero() { panic("a common divisor leaves no remainder") }
   division.quotient

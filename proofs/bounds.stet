@@ -1,0 +1,74 @@
+// Why the ends of a tail's range give the ends of the whole number's.
+part of bounds
+
+spec fn is_end(unreduced: Pair, end: Pair) -> Bool {
+  unreduced.bottom > 0 and end.bottom > 0 and end.gap_to(unreduced) == 0
+}
+
+spec fn rises(a: Pair, value: Pair, b: Pair) -> Bool {
+  a.gap_to(value) > 0 and value.gap_to(b) > 0 and a.gap_to(b) > 0
+}
+
+spec fn is_between(a: Pair, value: Pair, b: Pair) -> Bool {
+  value.bottom > 0 and (rises(a, value, b) or rises(b, value, a))
+}
+
+proof fn gaps_are_kept(given: Convergents, a: Pair, b: Pair) {
+  claim given.value_with(a).gap_to(given.value_with(b))
+    == if given.latest.value().gap_to(given.previous.value()) == 1 {
+      b.gap_to(a)
+    } else {
+      a.gap_to(b)
+    }
+
+  prove given.value_with(a).gap_to(given.value_with(b))
+    == b.gap_to(a) * given.latest.value().gap_to(given.previous.value())
+}
+
+proof fn same_tail(given: Convergents, point: Pair, value: Pair, exact: Pair) {
+  require point.is_upright(), value.is_upright(), point.gap_to(value) == 0
+  require is_end(given.value_with(point), exact)
+  claim given.value_with(value).bottom > 0 and exact.gap_to(given.value_with(value)) == 0
+
+  (end, whole) = (given.value_with(point), given.value_with(value))
+  prove whole.bottom * point.bottom - end.bottom * value.bottom
+    == given.latest.value().bottom * point.gap_to(value)
+  prove whole.bottom * point.top - end.bottom * value.top
+    == -given.previous.value().bottom * point.gap_to(value)
+  prove (point.bottom == 0) == (value.bottom == 0)
+  prove whole.bottom > 0
+  gaps_are_kept(given, point, value)
+  order_is_transitive(exact, end, whole)
+  order_is_transitive(whole, end, exact)
+}
+
+proof fn rises_when_reduced(a: Pair, low: Pair, value: Pair, high: Pair, b: Pair) {
+  require is_end(low, a), is_end(high, b), value.bottom > 0
+  require low.gap_to(value) > 0, value.gap_to(high) > 0
+  claim rises(a, value, b)
+
+  order_is_transitive(a, low, value)
+  order_is_transitive(value, high, b)
+  order_is_transitive(a, value, b)
+}
+
+proof fn tail_between(given: Convergents, low: Pair, value: Pair, high: Pair, a: Pair, b: Pair) {
+  require low.is_upright(), value.is_upright(), high.is_upright()
+  require low.gap_to(value) > 0, value.gap_to(high) > 0
+  require is_end(given.value_with(low), a), is_end(given.value_with(high), b)
+  claim is_between(a, given.value_with(value), b)
+
+  (at_low, whole, at_high) =
+    (given.value_with(low), given.value_with(value), given.value_with(high))
+  order_is_transitive(low, value, high)
+  prove low.gap_to(high) * whole.bottom
+    == value.gap_to(high) * at_low.bottom + low.gap_to(value) * at_high.bottom
+  prove whole.bottom > 0
+  gaps_are_kept(given, low, value)
+  gaps_are_kept(given, value, high)
+  if at_low.gap_to(whole) > 0 {
+    rises_when_reduced(a, at_low, whole, at_high, b)
+  } else {
+    rises_when_reduced(b, at_high, whole, at_low, a)
+  }
+}

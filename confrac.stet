@@ -9,6 +9,7 @@ import ./bounds
 import ./core/closest { Limits }
 import ./core/form { Operator }
 import ./core/node { Node }
+import ./core/pair { Pair }
 import ./core/pattern { Pattern }
 import ./core/source { Rule }
 import ./core/surd { Surd }
@@ -42,13 +43,28 @@ Unsettled is Shown {
 // A real number, held exactly.
 pub type Number { node: Node }
 
+// Inputs that agree with the first `depth` terms of each of this number's can give it this value.
+internal spec fn Number.may_be(self, value: Pair, depth: Int) -> Bool { @node.may_be(value, depth) }
+
+spec fn Number.is_result_of(self, left: Number, operator: Operator, right: Number) -> Bool {
+  every x: Pair, y: Pair, depth: Size {
+    if left.may_be(x, depth) and right.may_be(y, depth) and operator.apply(x, y).bottom != 0 {
+      @may_be(operator.apply(x, y).upright(), depth)
+    }
+  }
+}
+
 pub fn Number.whole(value: Int) -> Number { Number.from_ratio(Ratio.whole(value)) }
 
 pub fn Number.ratio(numerator: Int, denominator: Int) -> Number fails DivisionByZero {
   Number.from_ratio(Ratio(numerator, denominator))
 }
 
-pub fn Number.from_ratio(value: Ratio) -> Number { Number { node: Node.exact(value.point()) } }
+pub fn Number.from_ratio(value: Ratio) -> Number {
+  claim every depth: Size { result.may_be(value.value(), depth) }
+
+  Number { node: Node.exact(value.point()) }
+}
 
 // The number with just these terms: [4, 2, 6] is 4 + 1 / (2 + 1 / 6). Here and below, the first
 // term is the whole part, and all the others have to be at least 1.
@@ -89,21 +105,46 @@ pub fn Number.sqrt_of_ratio(square: Ratio) -> Number fails NegativeSquare {
 }
 
 // The four operations read no terms, and leave that to the result's steps.
-pub fn Number.add(take self, take other: Number) -> Number { @combine(:add, other) }
+pub fn Number.add(take self, take other: Number) -> Number {
+  claim result.is_result_of(old self, :add, old other)
 
-pub fn Number.sub(take self, take other: Number) -> Number { @combine(:sub, other) }
+  @combine(:add, other)
+}
 
-pub fn Number.mul(take self, take other: Number) -> Number { @combine(:mul, other) }
+pub fn Number.sub(take self, take other: Number) -> Number {
+  claim result.is_result_of(old self, :sub, old other)
+
+  @combine(:sub, other)
+}
+
+pub fn Number.mul(take self, take other: Number) -> Number {
+  claim result.is_result_of(old self, :mul, old other)
+
+  @combine(:mul, other)
+}
 
 // If `other` is zero, it's the result's first step that fails.
-pub fn Number.div(take self, take other: Number) -> Number { @combine(:div, other) }
+pub fn Number.div(take self, take other: Number) -> Number {
+  claim result.is_result_of(old self, :div, old other)
+
+  @combine(:div, other)
+}
 
 fn Number.combine(take self, operator: Operator, take other: Number) -> Number {
+  claim result.is_result_of(old self, operator, old other)
+
   Number { node: Node.combine(take @node, operator, take other.node) }
 }
 
 // Returns an expansion that's ready to give this number's first term.
-pub fn Number.expand(self) -> Expansion { Expansion.new(@node) }
+pub fn Number.expand(self) -> Expansion {
+  claim result.terms_read == 0
+  claim every value: Pair, depth: Size {
+    if @may_be(value, depth) { result.may_be(value, value, depth) }
+  }
+
+  Expansion.new(@node)
+}
 
 // Returns the ratio that's closest to this number, of all those within the limits. That isn't
 // always one that a step gives. A tie goes to the smaller denominator, and then to the one nearer

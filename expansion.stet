@@ -3,6 +3,7 @@ import big { Integer }
 import ./bounds { Bounds }
 import ./core/convergents { Convergents }
 import ./core/node { Node }
+import ./core/pair { Pair }
 import ./ratio { DivisionByZero, Ratio }
 
 // How many input terms a step may read, unless its caller says otherwise.
@@ -18,35 +19,129 @@ pub data Step { outcome: Outcome, ratio: Ratio?, bounds: Bounds, rest: Expansion
 
 // A number, and how far its terms have been worked out. It's a plain value, so an earlier one can
 // be kept and resumed again. `terms_read` counts the terms of all its inputs.
-pub type Expansion { tail: Node, given: Convergents, pub readonly terms_read: Int }
+pub type Expansion { tail: Node, given: Convergents, pub readonly terms_read: Size }
+
+// Inputs that agree with the first `depth` terms of each source can give this value, and leave this
+// tail after the terms given so far.
+internal spec fn Expansion.may_be(self, value: Pair, tail: Pair, depth: Int) -> Bool {
+  @tail.may_be(tail, depth - @terms_read) and @given.value_with(tail) == value
+}
+
+// The outcome is right for a number that had this tail, and the expansion is what's left of it.
+internal spec fn Expansion.follows(
+  self,
+  outcome: Outcome,
+  value: Pair,
+  tail: Pair,
+  depth: Int,
+) -> Bool {
+  match outcome {
+    :term(term) => tail.has_floor(term.value()) and @may_be(value, tail.after(term.value()), depth)
+    :finished => tail.bottom == 0 and @may_be(value, tail, depth)
+    :unsettled => @may_be(value, tail, depth)
+  }
+}
 
 internal fn Expansion.new(take number: Node) -> Expansion {
+  claim result.terms_read == 0
+  claim every value: Pair, depth: Size {
+    if (old number).may_be(value, depth) { result.may_be(value, value, depth) }
+  }
+
   Expansion { tail: number, given: Convergents.new(), terms_read: 0 }
 }
 
-// Works out the next term, by reading as few input terms as it can, and at most `work_limit`.
-// It fails if some divisor turns out to be exactly zero.
+// Works out the next term. It stops reading input terms as soon as that one is certain, and reads
+// at most `work_limit`. It fails if some divisor turns out to be exactly zero.
 pub fn Expansion.step(self, work_limit: Size = default_work_limit) -> Step fails DivisionByZero {
+  claim if succeeds {
+    @terms_read <= result.rest.terms_read <= @terms_read + work_limit
+  }
+
+  claim if succeeds and result.outcome is :unsettled {
+    result.rest.terms_read == @terms_read + work_limit
+  }
+
+  claim every value: Pair, tail: Pair, depth: Size {
+    if @may_be(value, tail, depth) and depth >= @terms_read + work_limit {
+      succeeds
+        and result.rest.follows(result.outcome, value, tail, depth)
+        and result.bounds.holds(value)
+    }
+  }
+
   var rest = copy self
   outcome = rest.advance(work_limit)
   Step { outcome, ratio: Ratio.reduce(rest.given.latest), bounds: rest.bounds(), rest }
 }
 
-fn Expansion.bounds(self) -> Bounds { Bounds.of(@given, @tail.range) }
+fn Expansion.bounds(self) -> Bounds {
+  claim every value: Pair, tail: Pair, depth: Size {
+    if @may_be(value, tail, depth) { result.holds(value) }
+  }
+
+  Bounds.of(@given, @tail.range)
+}
 
 fn Expansion.advance(edit self, work_limit: Size) -> Outcome fails DivisionByZero {
+  claim old @terms_read <= @terms_read <= old @terms_read + work_limit
+  claim if succeeds and result is :unsettled { @terms_read == old @terms_read + work_limit }
+  claim every value: Pair, tail: Pair, depth: Size {
+    if (old self).may_be(value, tail, depth) and depth >= old @terms_read + work_limit {
+      succeeds and @follows(result, value, tail, depth)
+    }
+  }
+
   var work_left = work_limit
   loop {
-    if @tail.range is :undefined { fail DivisionByZero {} }
-    if @tail.range.has_ended() { return :finished }
-    if @tail.take_term() is some(term) {
-      @given.push(term)
-      return :term(term)
+    invariant @terms_read + work_left == old @terms_read + work_limit and work_left <= work_limit
+    invariant every value: Pair, tail: Pair, depth: Size {
+      if (old self).may_be(value, tail, depth) and depth >= old @terms_read + work_limit {
+        @may_be(value, tail, depth)
+      }
     }
 
+    if @tail.range is :undefined { fail DivisionByZero {} }
+    if @tail.range.has_ended() { return :finished }
+    if @take_term() is some(term) { return :term(term) }
     if work_left == 0 { return :unsettled }
-    @tail.read()
-    @terms_read += 1
+    @read()
     work_left -= 1
   }
+}
+
+fn Expansion.take_term(edit self) -> Integer? {
+  claim @terms_read == old @terms_read
+  claim if result is none { @tail.range.certain_term() is none }
+  claim every value: Pair, tail: Pair, depth: Size {
+    if (old self).may_be(value, tail, depth) {
+      not @tail.is_waiting()
+        and @follows(
+          if result is some(term) { :term(term) } else { :unsettled },
+          value,
+          tail,
+          depth,
+        )
+    }
+  }
+
+  term = try @tail.take_term()
+  @given.push(term)
+  term
+}
+
+fn Expansion.read(edit self) {
+  // No input term is read once the next output term is certain.
+  proved require @tail.range.certain_term() is none
+  claim @terms_read == old @terms_read + 1
+  claim every value: Pair, tail: Pair, depth: Size {
+    if (old self).may_be(value, tail, depth)
+        and not (old @tail).is_waiting()
+        and depth > old @terms_read {
+      @may_be(value, tail, depth)
+    }
+  }
+
+  @tail.read()
+  @terms_read += 1
 }

@@ -38,7 +38,6 @@ pub fn take_steps(number: Number, work_limits: [Size]) -> Answer fails DivisionB
       }
     }
 
-    prove work_limits[..at].sum() + work_limit <= work_limits.sum()
     step = rest.step(work_limit)
     if step.outcome is :term(term) { terms.push(term) }
     (rest, bounds) = (step.rest, step.bounds)

@@ -88,11 +88,6 @@ pub fn Node.combine(take left: Node, operator: Operator, take right: Node) -> No
   }
 
   var operation = Operation { form: Form.of(operator), left, right, to_read: :left }
-  prove every x: Pair, y: Pair, depth: Int {
-    if operation.left.may_be(x, depth) and operation.right.may_be(y, depth) {
-      operation.may_be(operator.apply(x, y), depth)
-    }
-  }
 
   spec start = operation
   range = operation.catch_up()
@@ -101,8 +96,6 @@ pub fn Node.combine(take left: Node, operator: Operator, take right: Node) -> No
     if start.may_be(value, depth) and value.bottom != 0 { node.may_be(value.upright(), depth) }
   } by {
     prove node.range.holds(value.upright())
-    prove value.upright() == value or value.upright().flipped() == value
-    prove node.may_be_here(value.upright(), depth)
   }
 
   node
@@ -168,12 +161,14 @@ fn Operation.read(edit self) {
     }
   }
 
+  // If the left operand isn't the one that's read, it keeps its values.
   prove every x: Pair, depth: Int {
     if @left.may_be(x, depth) { @left.may_be(x, depth - 1) }
   } by {
     fewer_terms(@left, x, depth)
   }
 
+  // The same goes for the right one.
   prove every y: Pair, depth: Int {
     if @right.may_be(y, depth) { @right.may_be(y, depth - 1) }
   } by {

@@ -46,6 +46,9 @@ pub proof fn floor_is_shared(low: Pair, value: Pair, high: Pair, term: Int) {
     Pair { top: term + 1, bottom: 1 }.gap_to(high) <= 0
   claim value.has_floor(term)
 
+  // The value is above the term, by way of low.
   order_is_transitive(Pair { top: term, bottom: 1 }, low, value)
+
+  // It's below the next whole number, by way of high.
   order_is_transitive(value, high, Pair { top: term + 1, bottom: 1 })
 }

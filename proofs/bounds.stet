@@ -20,9 +20,6 @@ proof fn gaps_are_kept(given: Convergents, a: Pair, b: Pair) {
     } else {
       a.gap_to(b)
     }
-
-  prove given.value_with(a).gap_to(given.value_with(b))
-    == b.gap_to(a) * given.latest.value().gap_to(given.previous.value())
 }
 
 proof fn same_tail(given: Convergents, point: Pair, value: Pair, exact: Pair) {
@@ -35,11 +32,7 @@ proof fn same_tail(given: Convergents, point: Pair, value: Pair, exact: Pair) {
     == given.latest.value().bottom * point.gap_to(value)
   prove whole.bottom * point.top - end.bottom * value.top
     == -given.previous.value().bottom * point.gap_to(value)
-  prove (point.bottom == 0) == (value.bottom == 0)
-  prove whole.bottom > 0
-  gaps_are_kept(given, point, value)
   order_is_transitive(exact, end, whole)
-  order_is_transitive(whole, end, exact)
 }
 
 proof fn rises_when_reduced(a: Pair, low: Pair, value: Pair, high: Pair, b: Pair) {
@@ -63,10 +56,10 @@ proof fn tail_between(given: Convergents, low: Pair, value: Pair, high: Pair, a:
   order_is_transitive(low, value, high)
   prove low.gap_to(high) * whole.bottom
     == value.gap_to(high) * at_low.bottom + low.gap_to(value) * at_high.bottom
-  prove whole.bottom > 0
   gaps_are_kept(given, low, value)
   gaps_are_kept(given, value, high)
   if at_low.gap_to(whole) > 0 {
+    // An even number of terms keeps the order, and an odd number reverses it.
     rises_when_reduced(a, at_low, whole, at_high, b)
   } else {
     rises_when_reduced(b, at_high, whole, at_low, a)

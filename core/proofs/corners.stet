@@ -18,6 +18,8 @@ proof fn ends_decide(range: Range, value: Pair, probe: Pair, a: Pair, b: Pair) {
   inside = probe.gap_to(value.blend(a, b))
   prove at_low == low.top * p + low.bottom * q
   prove at_high == high.top * p + high.bottom * q
+
+  // The same linear function gives the gap inside.
   prove inside == value.top * p + value.bottom * q
   if range is :exactly(_) {
     prove inside * low.bottom - at_low * value.bottom == p * low.gap_to(value)
@@ -68,9 +70,7 @@ proof fn extremes(low_a: Pair, high_a: Pair, low_b: Pair, high_b: Pair, low: Pai
   order_is_transitive(low, low_b, high_b)
   order_is_transitive(low_a, high_a, high)
   order_is_transitive(low_b, high_b, high)
-  order_is_transitive(low, low_a, high)
   order_is_transitive(low, high_a, high)
-  order_is_transitive(low, low_b, high)
   order_is_transitive(low, high_b, high)
 }
 
@@ -101,14 +101,11 @@ proof fn between_extremes(corners: Corners, low: Pair, high: Pair, value: Pair) 
 
   // The gap from minus infinity is the bottom, and the gap from a flipped point is the gap to it.
   prove corners.agree_on(value, Pair { top: -1, bottom: 0 })
-  prove value.bottom > 0
   prove corners.agree_on(value, low)
-  prove (low.gap_to(value) > 0) == (low.gap_to(high) > 0) and low.gap_to(value) >= 0
   prove corners.agree_on(value, high.flipped())
   prove high.flipped().gap_to(value) == value.gap_to(high)
   prove high.flipped().gap_to(low) == low.gap_to(high)
   prove high.flipped().gap_to(corners.low_low.value()) >= 0
-  prove high.flipped().gap_to(corners.low_high.value()) >= 0
   prove high.flipped().gap_to(corners.high_low.value()) >= 0
   prove high.flipped().gap_to(corners.high_high.value()) >= 0
 }

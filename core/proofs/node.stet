@@ -90,7 +90,5 @@ proof fn gives_term(before: Node, after: Node, term: Int, value: Pair, depth: In
 
   prove before.may_be_here(value, depth)
   prove value.flipped().after(term) == value.after(term).flipped()
-  prove value.after(term).bottom > 0
   prove after.feed is :operation(c) and c.may_be_either_way(value.after(term), depth)
-  prove after.may_be_here(value.after(term), depth)
 }

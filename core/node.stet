@@ -30,7 +30,7 @@ spec type Parts = single | operands(Pair, Parts, Pair, Parts)
 
 spec fn Node.may_be_made_of(self, parts: Parts, value: Pair, depth: Int) -> Bool {
   @range.holds(value) and match @feed {
-    :nothing => true
+    :nothing => @range is :exactly(_)
     :source(source) => if @is_waiting() {
       term = @range.low().top
       @range.low().bottom == 1

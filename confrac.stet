@@ -29,14 +29,14 @@ pub type Term = source.Term
 
 pub data NegativeSquare {}
 
-NegativeSquare is Shown {
+pub NegativeSquare is Shown {
   fn text(self) -> Text { "a negative number has no square root" }
 }
 
 // The work limit was reached while more than one ratio could still be the best.
 pub data Unsettled { bounds: Bounds }
 
-Unsettled is Shown {
+pub Unsettled is Shown {
   fn text(self) -> Text { "the work limit was reached with the value {@bounds}" }
 }
 
@@ -123,7 +123,7 @@ pub fn Number.mul(take self, take other: Number) -> Number {
   @combine(:mul, other)
 }
 
-// If `other` is zero, it's the result's first step that fails.
+// If `other` is zero, it's a step of the result that fails, before any term is given.
 pub fn Number.div(take self, take other: Number) -> Number {
   claim result.is_result_of(old self, :div, old other)
 

@@ -16,3 +16,16 @@
    can resume it and lose nothing.
 6. Each new ratio is in lowest terms, and closer to the true value than the one before.
 7. A division by zero never gives me a term, a ratio or bounds.
+
+## Other rules
+- A list that ends in 1 is read in its shorter form, so [4, 2, 1] gives the terms 4, 3. A result
+  never ends in 1 either, unless that's its only term.
+- A negative number has a negative whole part and positive terms after it: -1/3 is [-1, 1, 2].
+- A number made from a ratio is known exactly from the start, and costs none of the work limit.
+- Stepping a finished expansion says `:finished` again, with the same ratio and bounds.
+- A work limit of 0 reads nothing, and still gives a term that's already certain.
+- Zero times a division by zero, and one over it, are still divisions by zero.
+- A zero divisor may go unreported while another divisor can't be told from zero. The result is then
+  unsettled and unbounded.
+- In `best_ratio`, a tie goes to the smaller denominator, and then to the ratio nearer zero. The
+  limit on the numerator ignores its sign, and the work limit is for each term.

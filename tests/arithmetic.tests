@@ -45,6 +45,11 @@ test "a term that can't be settled gives bounds, which resuming narrows" {
   expect second.bounds == :between(Ratio(49, 25), Ratio(100, 49))
 }
 
+test "a step reads at most 1,000 terms unless it's told otherwise" {
+  step = hidden_two().expand().step()
+  expect step.outcome == :unsettled and step.rest.terms_read == 1000
+}
+
 test "an unsettled operand only holds up the terms that depend on it" {
   expect outcomes(hidden_two().add(e()), 8) == "4 1 2 1 1 4 1 1"
   expect outcomes(hidden_two().add(third()), 3) == "2 ? ?"

@@ -19,9 +19,29 @@ test "the best ratio can be certain when no term is" {
   expect root_two().mul(root_two()).best_ratio(1000, work_limit: 50) == Ratio(2, 1)
 }
 
+// No number of terms can show whether this is nearer 0 or 1.
+fn hidden_half() -> Number { root_two().mul(root_two()).div(Number.whole(4)) }
+
 test "a tie that can't be settled fails with the bounds" {
-  half = root_two().mul(root_two()).div(Number.whole(4))
-  expect half.best_ratio(1, work_limit: 4) fails Unsettled { bounds: :between(_, _) }
+  expect hidden_half().best_ratio(1, work_limit: 4) fails Unsettled { bounds: :between(_, _) }
+}
+
+test "the first term keeps to the work limit" {
+  two = root_two().mul(root_two())
+  expect two.best_ratio(1, work_limit: 0) fails Unsettled { bounds: :unbounded }
+  expect two.best_ratio(1, work_limit: 2) fails Unsettled(failure)
+    and failure.bounds == :between(Ratio(1, 1), Ratio(4, 1))
+}
+
+test "each later term has the same work limit to itself" {
+  // Two reads give the term 0, and two more put each root between 4/3 and 3/2.
+  expect hidden_half().best_ratio(1, work_limit: 2) fails Unsettled(failure)
+    and failure.bounds == :between(Ratio(4, 9), Ratio(9, 16))
+}
+
+test "the work limit is 1,000 unless it's given" {
+  stuck = hidden_half().expand().step().rest.step(work_limit: 1000)
+  expect hidden_half().best_ratio(1) fails Unsettled(failure) and failure.bounds == stuck.bounds
 }
 
 // Tries every ratio, in the order that wins a tie.

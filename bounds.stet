@@ -1,7 +1,7 @@
 // Where a number's true value lies.
 part proofs/bounds
 
-import ./core/closest { Limits, closest }
+import ./core/closest { Limits, closest, closest_between }
 import ./core/convergents { Convergents }
 import ./core/pair { Pair, order_is_transitive }
 import ./core/point { Point }
@@ -43,20 +43,14 @@ pub fn Bounds.contains(self, value: Ratio) -> Bool {
 }
 
 // Returns the ratio within the limits that's closest to the true value, if the bounds settle it.
-// A larger value never has a smaller closest ratio, so they do if both their ends agree.
 internal fn Bounds.best_ratio(self, limits: Limits) -> Ratio? {
-  match self {
-    :exactly(value) => closest_ratio(value, limits)
-    :between(low, high) => {
-      best = closest_ratio(low, limits)
-      if best == closest_ratio(high, limits) { best } else { none }
-    }
-    :unbounded => none
+  best = match self {
+    :exactly(value) => closest(value.point(), limits)
+    :between(low, high) => try closest_between(low.point(), high.point(), limits)
+    :unbounded => return none
   }
-}
 
-fn closest_ratio(value: Ratio, limits: Limits) -> Ratio {
-  Ratio.reduce(closest(value.point(), limits)) else panic("0/1 is closer than infinity")
+  Ratio.reduce(best) else panic("0/1 is closer than infinity")
 }
 
 // Returns the bounds of a number that begins with the given terms, and has a tail in this range.

@@ -17,6 +17,17 @@ pub fn closest(value: Point, limits: Limits) -> Point {
   if value.top.negative { Point { top: best.top.neg(), bottom: best.bottom } } else { best }
 }
 
+// Returns the fraction that's closest to every value between the ends, or none if they don't share
+// one. The ends are left out, so another fraction may tie with it there.
+pub fn closest_between(low: Point, high: Point, limits: Limits) -> Point? {
+  best = closest(low.mediant(high), limits)
+  if is_beaten(best, low, limits) or is_beaten(best, high, limits) { none } else { best }
+}
+
+fn is_beaten(candidate: Point, value: Point, limits: Limits) -> Bool {
+  is_closer(closest(value, limits), candidate, value)
+}
+
 fn closest_to_size(size: Point, limits: Limits) -> Point {
   var tail = Range.exactly(size), given = Convergents.new()
   while tail.take_term() is some(term) {

@@ -31,6 +31,11 @@ pub fn Point.gap_to(self, other: Point) -> Integer {
   other.top.mul(@bottom).sub(@top.mul(other.bottom))
 }
 
+// Returns a value between this one and the other.
+pub fn Point.mediant(self, other: Point) -> Point {
+  Point { top: @top.add(other.top), bottom: @bottom.add(other.bottom) }
+}
+
 // Returns the largest whole number that isn't above this one, or none for infinity.
 pub fn Point.floor(self) -> Integer? {
   claim (result is none) == (@bottom.value() == 0)

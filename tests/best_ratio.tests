@@ -19,6 +19,12 @@ test "the best ratio can be certain when no term is" {
   expect root_two().mul(root_two()).best_ratio(1000, work_limit: 50) == Ratio(2, 1)
 }
 
+test "a tie at an end of the bounds doesn't count, since the value isn't there" {
+  // One term puts the root between 1 and 2.
+  expect root_two().add(Number.ratio(1, 2)).best_ratio(1, work_limit: 1) == Ratio(2, 1)
+  expect Number.ratio(-1, 2).sub(root_two()).best_ratio(1, work_limit: 1) == Ratio(-2, 1)
+}
+
 // No number of terms can show whether this is nearer 0 or 1.
 fn hidden_half() -> Number { root_two().mul(root_two()).div(Number.whole(4)) }
 
@@ -85,4 +91,30 @@ test "a sum's best ratio agrees with a search" (top: i8, denominator: Teeth, num
   near_top = 22_619_537 * 20 + Int(top) * 15_994_428
   expected = best_by_search(near_top, 15_994_428 * 20, denominator, numerator)
   expect number.best_ratio(denominator, numerator) == expected
+}
+
+type Sixtieths = Int where -150 <= it <= 150
+type Width = Int where 1 <= it <= 60
+type FewTeeth = Limit where it <= 5
+
+// With so few teeth, many ties fall on a whole number of sixtieths.
+test "it's only unsettled if the bounds allow two answers" (
+  low: Sixtieths,
+  width: Width,
+  denominator: FewTeeth,
+  numerator: FewTeeth,
+) {
+  // One read puts the fraction between 0 and 1.
+  fraction = Number.repeating([0], [1])
+  number = fraction.mul(Number.ratio(width, 60)).add(Number.ratio(low, 60))
+  first = number.expand().step(work_limit: 1)
+  expect first.bounds == :between(Ratio(low, 60), Ratio(low + width, 60))
+
+  above_low = best_by_search(low * 1000 + 1, 60_000, denominator, numerator)
+  below_high = best_by_search((low + width) * 1000 - 1, 60_000, denominator, numerator)
+  if above_low == below_high {
+    expect number.best_ratio(denominator, numerator, work_limit: 1) == above_low
+  } else if first.outcome is :unsettled {
+    expect number.best_ratio(denominator, numerator, work_limit: 1) fails Unsettled { .. }
+  }
 }

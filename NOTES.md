@@ -6,6 +6,8 @@
   settle one term, and resuming always reaches the exact answer.
 - **Which ratio does an unsettled step return?** The last one given, or none before the first term.
   A guess from the bounds could be better than the ratio after it, and ratios have to keep improving.
+- **When is a term "certain"?** When the input terms read so far settle it, whatever terms follow.
+  An input that's used twice counts as two, so √2 - √2 isn't known to be zero.
 
 ## Rules that must always hold
 1. A term that I'm given is the true next term of my number, so it's never taken back.
@@ -24,7 +26,8 @@
 - A number made from a ratio is known exactly from the start, and costs none of the work limit.
 - Stepping a finished expansion says `:finished` again, with the same ratio and bounds.
 - A work limit of 0 reads nothing, and still gives a term that's already certain.
-- Zero times a division by zero, and one over it, are still divisions by zero.
+- Zero times a division by zero, and one over it, are still divisions by zero. So zero times a number
+  reads nothing, except to see that the divisors in it aren't zero.
 - A zero divisor may go unreported while another divisor can't be told from zero. The result is then
   unsettled and unbounded.
 - In `best_ratio`, a tie goes to the smaller denominator, and then to the ratio nearer zero. The

@@ -9,7 +9,7 @@ import ./core/range { Range }
 import ./ratio { Ratio }
 
 // `between` has its lower end first, and the value is neither end. A number is `unbounded` until
-// all its inputs have been started on, and while one of its divisors might be zero.
+// it has a limit on both sides, and while one of its divisors might be zero.
 pub type Bounds = exactly(Ratio) | between(Ratio, Ratio) | unbounded
 
 pub Bounds is Shown {
@@ -60,7 +60,7 @@ internal fn Bounds.of(given: Convergents, tail: Range) -> Bounds {
   }
 
   match tail {
-    :unknown | :undefined => :unbounded
+    :doubtful | :undefined => :unbounded
     :exactly(point) => {
       exact = finite_end(given, point) else return :unbounded
       prove every value: Pair {

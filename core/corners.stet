@@ -2,29 +2,24 @@
 part proofs/corners
 
 import ./form { Form }
-import ./pair { Pair, order_is_transitive }
+import ./pair { Pair, order_is_transitive, order_passes_through }
 import ./point { Point }
-import ./range { Range }
+import ./range { Mark, Range }
 
 pub type Side = left | right
 
-// Each name has the left operand's end first.
-pub type Corners { low_low: Point, low_high: Point, high_low: Point, high_high: Point }
+// The form's value at each pair of marks, with a row for each of the left operand's.
+pub type Corners { points: List<Point>, rows: Size, columns: Size }
 
-// If none of the first four is negative, nor is `inside`, and it's zero only if they all are.
-spec fn agree(a: Int, b: Int, c: Int, d: Int, inside: Int) -> Bool {
-  not (a >= 0 and b >= 0 and c >= 0 and d >= 0)
-    or (inside >= 0 and (inside > 0) == (a > 0 or b > 0 or c > 0 or d > 0))
+// Some corner is above the probe. To ask if one is below it, flip the probe.
+pub spec fn Corners.reach_above(self, probe: Pair) -> Bool {
+  any corner in @points { probe.gap_to(corner.value()) > 0 }
 }
 
+// If no corner is below the probe, nor is the value, and it's only level with it if they all are.
 spec fn Corners.agree_on(self, value: Pair, probe: Pair) -> Bool {
-  agree(
-    probe.gap_to(@low_low.value()),
-    probe.gap_to(@low_high.value()),
-    probe.gap_to(@high_low.value()),
-    probe.gap_to(@high_high.value()),
-    probe.gap_to(value),
-  )
+  @reach_above(probe.flipped())
+    or (probe.gap_to(value) >= 0 and (probe.gap_to(value) > 0) == @reach_above(probe))
 }
 
 // The value is above any probe that the corners are above, so it's somewhere among them.
@@ -41,13 +36,19 @@ pub fn Corners.of(form: Form, left: Range, right: Range) -> Corners? {
     }
   }
 
-  (left_low, left_high) = try left.ends()
-  (right_low, right_high) = try right.ends()
-  corners = Corners {
-    low_low: form.at(left_low, right_low),
-    low_high: form.at(left_low, right_high),
-    high_low: form.at(left_high, right_low),
-    high_high: form.at(left_high, right_high),
+  (xs, ys) = (try left.marks(), try right.marks())
+  corners = Corners { points: values_at(form, xs, ys), rows: xs.size, columns: ys.size }
+  prove every corner in corners.points {
+    any i: Mark, j: Mark { corner.value() == form.value_at(left.mark(i), right.mark(j)) }
+  }
+
+  prove every i: Mark, j: Mark, probe: Pair {
+    corner_gap(form, left.mark(i), right.mark(j), probe)
+      == probe.gap_to(form.value_at(left.mark(i), right.mark(j)))
+  }
+
+  prove every probe: Pair {
+    corners.reach_above(probe) == reaches_above(form, left, right, probe)
   }
 
   prove every x: Pair, y: Pair, probe: Pair {
@@ -59,6 +60,22 @@ pub fn Corners.of(form: Form, left: Range, right: Range) -> Corners? {
   corners
 }
 
+fn values_at(form: Form, xs: [Point], ys: [Point]) -> List<Point> {
+  claim every value in result {
+    any x in xs {
+      any y in ys { value.value() == form.value_at(x.value(), y.value()) }
+    }
+  }
+
+  claim every x in xs {
+    every y in ys {
+      any value in result { value.value() == form.value_at(x.value(), y.value()) }
+    }
+  }
+
+  xs.flat_map(x => form.row(x, ys))
+}
+
 // Returns the range of the form's values. Unless its bottom passes through zero, a form only rises
 // or only falls as one operand grows, so its extremes are at the corners.
 pub fn Corners.range(self) -> Range {
@@ -66,90 +83,99 @@ pub fn Corners.range(self) -> Range {
     if @surround(value) { result.describes(value) }
   }
 
-  if @all(corner => not corner.is_finite()) {
+  finite = @points.find_where(corner => corner.is_finite()) else {
     prove every value: Pair {
       if @surround(value) { value.bottom == 0 }
     } by {
-      prove @agree_on(value, Pair { top: -1, bottom: 0 })
+      prove @agree_on(value, Pair.lowest())
     }
 
     return :undefined
   }
 
-  if @all(is_upright) { return @span() }
+  sign = @points[finite].bottom.sign()
+  if @points.any(corner => corner.bottom.sign() == -sign) { return :doubtful }
+  if sign > 0 { return @span(finite) }
 
-  flipped = Corners {
-    low_low: @low_low.flipped(),
-    low_high: @low_high.flipped(),
-    high_low: @high_low.flipped(),
-    high_high: @high_high.flipped(),
-  }
-
+  flipped = @flipped()
   prove every value: Pair, probe: Pair {
     if @surround(value) { flipped.agree_on(value.flipped(), probe) }
   } by {
     prove @agree_on(value, probe.flipped())
   }
 
-  if flipped.all(is_upright) { flipped.span() } else { :unknown }
+  flipped.span(finite)
 }
 
-fn Corners.all(self, test: fn(Point) -> Bool) -> Bool {
-  test(@low_low) and test(@low_high) and test(@high_low) and test(@high_high)
+fn Corners.flipped(self) -> Corners {
+  claim result.points.size == @points.size
+  claim every at, corner in @points { result.points[at].value() == corner.value().flipped() }
+  claim every probe: Pair { result.reach_above(probe) == @reach_above(probe.flipped()) }
+
+  Corners { points: @points.map(Point.flipped), rows: @rows, columns: @columns }
 }
 
-// Returns true if the point can be an end of a Range.
-fn is_upright(point: Point) -> Bool {
-  claim result == point.value().is_upright()
-
-  if point.is_finite() { point.bottom.sign() > 0 } else { point.top.sign() > 0 }
-}
-
-fn Corners.span(self) -> Range {
-  proved require @all(is_upright) and not @all(corner => not corner.is_finite())
+// Searches outward from a finite corner. One that's 0/0 is level with them all, and doesn't count.
+fn Corners.span(self, finite: Size) -> Range {
+  proved require finite < @points.size and @points[finite].value().bottom > 0
+  proved require every corner in @points { corner.value().bottom >= 0 }
   claim result.is_known()
   claim every value: Pair {
     if @surround(value) { value.bottom > 0 and result.holds(value) }
   }
 
-  (low_a, high_a) = in_order(@low_low, @high_high)
-  (low_b, high_b) = in_order(@low_high, @high_low)
-  (low, _) = in_order(low_a, low_b)
-  (_, high) = in_order(high_a, high_b)
-  proof extremes(
-    low_a.value(),
-    high_a.value(),
-    low_b.value(),
-    high_b.value(),
-    low.value(),
-    high.value(),
-  )
-  prove every value: Pair {
-    if @surround(value) { is_inside(value, low.value(), high.value()) }
-  } by {
-    between_extremes(self, low.value(), high.value(), value)
+  spec start = @points[finite].value()
+  var low = finite, high = finite
+  for at, corner in @points {
+    invariant low < @points.size and high < @points.size
+    invariant low == finite or @points[low].value().gap_to(start) > 0
+    invariant high == finite or start.gap_to(@points[high].value()) > 0
+    invariant every seen in 0..at {
+      is_within(@points[seen].value(), @points[low].value(), @points[high].value())
+    }
+
+    proof widening(corner.value(), @points[low].value(), start, @points[high].value())
+    if at == finite { continue }
+    if corner.gap_to(@points[low]).sign() > 0 {
+      low = at
+    } else if @points[high].gap_to(corner).sign() > 0 {
+      high = at
+    }
   }
 
-  if low.gap_to(high).is_zero() { :exactly(low) } else { :between(low, high) }
-}
+  spec (lowest, highest) = (@points[low].value(), @points[high].value())
+  proof order_passes_through(lowest, start, highest)
+  prove every value: Pair {
+    if @surround(value) {
+      value.bottom > 0
+        and lowest.gap_to(value) >= 0
+        and (lowest.gap_to(value) > 0) == (low != high)
+        and (value.gap_to(highest) > 0) == (low != high)
+    }
+  } by {
+    between_extremes(self, finite, low, high, value)
+  }
 
-fn in_order(a: Point, b: Point) -> (Point, Point) {
-  claim result == (a, b) or result == (b, a)
-  claim result.0.value().gap_to(result.1.value()) >= 0
-
-  if a.gap_to(b).negative { (b, a) } else { (a, b) }
+  if low == high { :exactly(@points[low]) } else { :between(@points[low], @points[high]) }
 }
 
 // Returns the operand that leaves the result less certain. It's never one that's known exactly,
-// unless the result is exact or undefined too.
+// unless both are.
 pub fn Corners.wider_side(self) -> Side {
+  // An exact operand has the fewest marks, and one that could be anywhere has the most.
+  if @rows != 2 or @columns != 2 {
+    return if @rows >= @columns { :left } else { :right }
+  }
+
+  (low_low, low_high, high_low, high_high) = (@points[0], @points[1], @points[2], @points[3])
+
   // An operand that can take the bottom to zero comes first, since the result has no limit there.
   // The right one is tried first because it may be a divisor.
-  if signs_differ(@low_low, @low_high) or signs_differ(@high_low, @high_high) { return :right }
-  if signs_differ(@low_low, @high_low) or signs_differ(@low_high, @high_high) { return :left }
+  if signs_differ(low_low, low_high) or signs_differ(high_low, high_high) { return :right }
+  if signs_differ(low_low, high_low) or signs_differ(low_high, high_high) { return :left }
 
-  by_left = max(gap_bits(@low_low, @high_low), gap_bits(@low_high, @high_high))
-  by_right = max(gap_bits(@low_low, @low_high), gap_bits(@high_low, @high_high))
+  by_left = max(gap_bits(low_low, high_low), gap_bits(low_high, high_high))
+  by_right = max(gap_bits(low_low, low_high), gap_bits(high_low, high_high))
   if by_left >= by_right { :left } else { :right }
 }
 

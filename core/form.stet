@@ -38,10 +38,13 @@ pub fn Form.of(operator: Operator) -> Form {
   }
 }
 
-pub fn Form.at(self, x: Point, y: Point) -> Point {
-  claim result.value() == @value_at(x.value(), y.value())
+// Returns the value at x for each of the ys.
+pub fn Form.row(self, x: Point, ys: [Point]) -> List<Point> {
+  claim result.size == ys.size
+  claim every at, y in ys { result[at].value() == @value_at(x.value(), y.value()) }
 
-  blend(y, blend(x, @xy, @y), blend(x, @x, @one))
+  (slope, base) = (blend(x, @xy, @y), blend(x, @x, @one))
+  ys.map(y => blend(y, slope, base))
 }
 
 // Takes in a term of the left operand, by putting `term + 1 / x` in place of x.

@@ -1,3 +1,5 @@
+fn Form.at(self, x: Point, y: Point) -> Point { @row(x, [y])[0] }
+
 fn is_value(point: Point, top: Int, bottom: Int) -> Bool {
   point.is_finite() and point.gap_to(Point.of(top, bottom)).is_zero()
 }

@@ -74,7 +74,7 @@ pub fn Node.reading(take source: Source) -> Node {
     result.may_be(value, depth) == (value.bottom > 0 and (old source).may_be(value, depth))
   }
 
-  Node { range: :unknown, feed: :source(source) }
+  Node { range: Range.anywhere(), feed: :source(source) }
 }
 
 // Neither operand may have given a term yet.
@@ -206,8 +206,8 @@ fn Operation.catch_up(edit self) -> Range {
   if @left.range is :undefined or @right.range is :undefined { return :undefined }
 
   corners = Corners.of(@form, @left.range, @right.range) else {
-    @to_read = if @left.range is :unknown { :left } else { :right }
-    return :unknown
+    @to_read = if @left.range is :doubtful { :left } else { :right }
+    return :doubtful
   }
 
   @to_read = corners.wider_side()

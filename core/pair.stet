@@ -9,6 +9,16 @@ pub spec fn Pair.gap_to(self, other: Pair) -> Int { other.top * @bottom - @top *
 // A finite value with a positive bottom, or plus infinity.
 pub spec fn Pair.is_upright(self) -> Bool { @bottom > 0 or (@bottom == 0 and @top > 0) }
 
+// Minus infinity. The gap from it to a value is that value's bottom.
+pub spec fn Pair.lowest() -> Pair { Pair { top: -1, bottom: 0 } }
+
+// These can be the ends of a range. Either may be infinite.
+pub spec fn Pair.is_below(self, high: Pair) -> Bool {
+  @bottom >= 0
+    and high.bottom >= 0
+    and (@gap_to(high) > 0 or (@bottom == 0 and high.bottom == 0 and @top < 0 < high.top))
+}
+
 pub spec fn Pair.flipped(self) -> Pair { Pair { top: -@top, bottom: -@bottom } }
 
 pub spec fn Pair.upright(self) -> Pair {
@@ -35,6 +45,17 @@ pub proof fn order_is_transitive(a: Pair, b: Pair, c: Pair) {
   require a.gap_to(b) >= 0, b.gap_to(c) >= 0
   claim a.gap_to(c) >= 0
   claim if a.gap_to(b) > 0 or b.gap_to(c) > 0 { a.gap_to(c) > 0 }
+
+  prove b.bottom * a.gap_to(c) == c.bottom * a.gap_to(b) + a.bottom * b.gap_to(c)
+}
+
+// The same, where the outer two may be either infinity, or 0/0.
+pub proof fn order_passes_through(a: Pair, b: Pair, c: Pair) {
+  require a.bottom >= 0, b.bottom > 0, c.bottom >= 0
+  require a.gap_to(b) >= 0, b.gap_to(c) >= 0
+  claim a.gap_to(c) >= 0
+  claim if a.gap_to(b) > 0 and c.bottom > 0 { a.gap_to(c) > 0 }
+  claim if b.gap_to(c) > 0 and a.bottom > 0 { a.gap_to(c) > 0 }
 
   prove b.bottom * a.gap_to(c) == c.bottom * a.gap_to(b) + a.bottom * b.gap_to(c)
 }

@@ -3,18 +3,17 @@ import big { Integer }
 import ./pair { Pair, floor_is_shared }
 import ./point { Point }
 
-// No bottom here is negative. `between` leaves out both ends, and only its high end can be
-// infinite. Leaving them out is what makes 1 a certain term of a value between 1 and 2.
-// `undefined` is what a division by zero gives.
-pub type Range = unknown | undefined | exactly(Point) | between(Point, Point)
+// No bottom here is negative. `between` leaves out both ends, and either can be infinite. Leaving
+// them out is what makes 1 a certain term of a value between 1 and 2.
+// `undefined` is what a division by zero gives, and `doubtful` one by something that might be zero.
+pub type Range = doubtful | undefined | exactly(Point) | between(Point, Point)
 
 pub spec fn Range.holds(self, value: Pair) -> Bool {
   value.is_upright() and match self {
-    :unknown => true
+    :doubtful => true
     :undefined => false
     :exactly(point) => point.value().is_upright() and point.value().gap_to(value) == 0
-    :between(low, high) => low.value().is_upright()
-      and high.value().is_upright()
+    :between(low, high) => low.value().is_below(high.value())
       and low.value().gap_to(value) > 0
       and value.gap_to(high.value()) > 0
   }
@@ -23,7 +22,7 @@ pub spec fn Range.holds(self, value: Pair) -> Bool {
 // The range is true of a result, whose bottom may have either sign, or be zero.
 pub spec fn Range.describes(self, value: Pair) -> Bool {
   match self {
-    :unknown => true
+    :doubtful => true
     :undefined => value.bottom == 0
     :exactly(_) | :between(_, _) => value.bottom != 0 and (@holds(value) or @holds(value.flipped()))
   }
@@ -37,6 +36,30 @@ pub spec fn Range.low(self) -> Pair {
 
 pub spec fn Range.high(self) -> Pair {
   if self is :exactly(end) | :between(_, end) { end.value() } else { Pair { top: 0, bottom: 0 } }
+}
+
+// The range has no limit either way, though there's certainly a value.
+pub spec fn Range.is_anywhere(self) -> Bool {
+  self is :between(low, high) and low.value().bottom == 0 and high.value().bottom == 0
+}
+
+pub spec type Mark = low | middle | high
+
+// The middle is the same as the low end, unless both ends are infinite.
+pub spec fn Range.mark(self, mark: Mark) -> Pair {
+  match mark {
+    :low => @low()
+    :middle => if @is_anywhere() { Pair { top: 0, bottom: 1 } } else { @low() }
+    :high => @high()
+  }
+}
+
+// The range of an input that hasn't been read.
+pub fn Range.anywhere() -> Range {
+  claim result.is_anywhere()
+  claim every value: Pair { result.holds(value) == (value.bottom > 0) }
+
+  :between(Point.of(-1, 0), Point.infinity())
 }
 
 // Returns the first term of the tail, if all the values in the range agree on it.
@@ -54,7 +77,7 @@ pub fn Range.certain_term(self) -> Integer? {
   }
 
   match self {
-    :unknown | :undefined => none
+    :doubtful | :undefined => none
     :exactly(point) => point.floor()
     :between(low, high) => {
       term = try low.floor()
@@ -86,7 +109,7 @@ pub fn Range.take_term(edit self) -> Integer? {
 
   term = try @certain_term()
   match self {
-    :unknown | :undefined => {}
+    :doubtful | :undefined => {}
     :exactly(point) => {
       // At the end, this drops any common factor that the arithmetic has built up.
       tail = point.after(term)
@@ -104,11 +127,26 @@ pub fn Range.has_ended(self) -> Bool { self is :exactly(point) and not point.is_
 // Returns true if reading more terms can't change the range.
 pub fn Range.is_final(self) -> Bool { self is :exactly(_) | :undefined }
 
-// Returns the low and the high end, which are the same for an exact value.
-pub fn Range.ends(self) -> (Point, Point)? {
+// Returns the points, in order, that every value in the range is a positive blend of. Those are its
+// ends, but the two infinities need a point between them.
+pub fn Range.marks(self) -> List<Point>? {
+  claim (result is not none) == @is_known()
+  claim if result is some(points) {
+    every point in points {
+      any mark: Mark { point.value() == @mark(mark) }
+    }
+  }
+
+  claim if result is some(points) {
+    every mark: Mark {
+      any point in points { point.value() == @mark(mark) }
+    }
+  }
+
   match self {
-    :unknown | :undefined => none
-    :exactly(point) => (point, point)
-    :between(low, high) => (low, high)
+    :doubtful | :undefined => none
+    :exactly(point) => [point]
+    :between(low, high) if low.is_finite() or high.is_finite() => [low, high]
+    :between(low, high) => [low, Point.of(0, 1), high]
   }
 }

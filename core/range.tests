@@ -9,7 +9,7 @@ fn certain_terms(take range: Range) -> List<Int?> {
 }
 
 test certain_terms {
-  :unknown                     => []
+  :doubtful                    => []
   :exactly(Point.of(415, 93))  => [4, 2, 6, 7]
   :exactly(Point.of(-14, 6))   => [-3, 1, 2]
   between((1, 1), (2, 1))      => [1]

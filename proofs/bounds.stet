@@ -46,14 +46,14 @@ proof fn rises_when_reduced(a: Pair, low: Pair, value: Pair, high: Pair, b: Pair
 }
 
 proof fn tail_between(given: Convergents, low: Pair, value: Pair, high: Pair, a: Pair, b: Pair) {
-  require low.is_upright(), value.is_upright(), high.is_upright()
+  require low.is_below(high), value.is_upright()
   require low.gap_to(value) > 0, value.gap_to(high) > 0
   require is_end(given.value_with(low), a), is_end(given.value_with(high), b)
   claim is_between(a, given.value_with(value), b)
 
   (at_low, whole, at_high) =
     (given.value_with(low), given.value_with(value), given.value_with(high))
-  order_is_transitive(low, value, high)
+  prove low.gap_to(high) > 0
   prove low.gap_to(high) * whole.bottom
     == value.gap_to(high) * at_low.bottom + low.gap_to(value) * at_high.bottom
   gaps_are_kept(given, low, value)

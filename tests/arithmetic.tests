@@ -35,6 +35,27 @@ test "zero times an endless number is exactly zero" {
   expect outcomes(third().sub(third()).div(e()), 2) == "0 ."
 }
 
+fn first_term_and_reads(number: Number) -> Text {
+  step = number.expand().step()
+  if step.outcome is :term(term) { "{term} after {step.rest.terms_read}" } else { "none" }
+}
+
+test "nothing is read for a term that's certain, even if a part has no bounds" {
+  zero = Number.whole(0)
+  roots = Number.sqrt(2).add(Number.sqrt(3)).add(Number.sqrt(5))
+  idle = each(zero.mul(roots), roots.mul(zero)).expand().step(work_limit: 0)
+  expect idle.ratio == Ratio(0, 1) and idle.bounds == :exactly(Ratio(0, 1))
+
+  // Only the divisor is read, to see that it isn't zero.
+  expect first_term_and_reads(zero.mul(roots.add(one().div(e())))) == "0 after 1"
+
+  // Each inverse is known only to be below -1, or above 1.
+  (negative, positive) = (Number.repeating([-1], [2]), Number.repeating([0], [2]))
+  expect first_term_and_reads(one().div(one().div(negative))) == "-1 after 1"
+  expect first_term_and_reads(one().div(one().div(positive).add(one().div(positive))))
+    == "0 after 2"
+}
+
 test "a term that can't be settled gives bounds, which resuming narrows" {
   first = hidden_two().expand().step(work_limit: 4)
   expect first.outcome == :unsettled and first.ratio is none

@@ -10,8 +10,8 @@ import ./core/closest { Limits }
 import ./core/form { Operator }
 import ./core/node { Node }
 import ./core/pair { Pair }
-import ./core/pattern { Pattern }
-import ./core/source { Rule }
+import ./core/pattern { Pattern, are_positive_after_first, is_valid_cycle, term_of }
+import ./core/source { Rule, Source }
 import ./core/surd { Surd }
 import ./expansion { default_work_limit }
 import ./ratio
@@ -54,14 +54,39 @@ spec fn Number.is_result_of(self, left: Number, operator: Operator, right: Numbe
   }
 }
 
-pub fn Number.whole(value: Int) -> Number { Number.from_ratio(Ratio.whole(value)) }
+// The number has this value, however many terms are read.
+internal spec fn Number.is_exactly(self, value: Pair) -> Bool {
+  value.bottom > 0 and every depth: Size { @may_be(value, depth) }
+}
+
+// Every value that begins with the pattern's terms is one that the number may be, to that depth.
+spec fn Number.has_pattern(self, start: [Int], cycle: [Progression]) -> Bool {
+  every value: Pair, depth: Size {
+    if every at in 0..=depth { value.has_term(at, term_of(start, cycle, at)) } {
+      @may_be(value, depth)
+    }
+  }
+}
+
+pub fn Number.whole(value: Int) -> Number {
+  claim result.is_exactly(Pair { top: value, bottom: 1 })
+
+  Number.from_ratio(Ratio.whole(value))
+}
 
 pub fn Number.ratio(numerator: Int, denominator: Int) -> Number fails DivisionByZero {
+  claim succeeds == (denominator != 0)
+  claim if succeeds {
+    result.is_exactly(Pair { top: numerator, bottom: denominator }.upright())
+  }
+
   Number.from_ratio(Ratio(numerator, denominator))
 }
 
 pub fn Number.from_ratio(value: Ratio) -> Number {
-  claim every depth: Size { result.may_be(value.value(), depth) }
+  claim every same: Pair {
+    if same.bottom > 0 and value.value().gap_to(same) == 0 { result.is_exactly(same) }
+  }
 
   Number { node: Node.exact(value.point()) }
 }
@@ -69,27 +94,42 @@ pub fn Number.from_ratio(value: Ratio) -> Number {
 // The number with just these terms: [4, 2, 6] is 4 + 1 / (2 + 1 / 6). Here and below, the first
 // term is the whole part, and all the others have to be at least 1.
 pub fn Number.finite(terms: [Int]) -> Number fails InvalidTerms {
-  Number.from_pattern(Pattern.finite(terms))
+  claim succeeds == (terms.size > 0 and are_positive_after_first(terms))
+  claim if succeeds { result.is_exactly(Pair.of_terms(terms)) }
+
+  Number.from_source(Source.of_pattern(Pattern.finite(terms)))
 }
 
 // The terms of `start`, and then those of `cycle` forever. The square root of 2 is ([1], [2]).
 pub fn Number.repeating(start: [Int], cycle: [Int]) -> Number fails InvalidTerms {
+  spec places = cycle.map(term => Progression { first: term, step: 0 })
+  claim succeeds == is_valid_cycle(start, places)
+  claim if succeeds { result.has_pattern(start, places) }
+
   Number.patterned(start, cycle.map(term => Progression { first: term }))
 }
 
 // The same as `repeating`, but each term of the cycle may grow each time around.
 pub fn Number.patterned(start: [Int], cycle: [Progression]) -> Number fails InvalidTerms {
-  Number.from_pattern(Pattern.endless(start, cycle))
+  claim succeeds == is_valid_cycle(start, cycle)
+  claim if succeeds { result.has_pattern(start, cycle) }
+
+  Number.from_source(Source.of_pattern(Pattern.endless(start, cycle)))
 }
 
-fn Number.from_pattern(take terms: Pattern) -> Number {
-  Number { node: Node.reading(:pattern(Frozen.of(terms), 0)) }
-}
+fn Number.from_source(take source: Source) -> Number { Number { node: Node.reading(source) } }
 
 // An endless number with any other pattern. Its terms are `whole`, `term_at(1)`, `term_at(2)` and
 // so on, and each is asked for only when it's needed.
 pub fn Number.from_rule(whole: Int, take term_at: fn(Int) -> Term) -> Number {
-  Number { node: Node.reading(:rule(Rule { whole, term_at }, 0)) }
+  claim every value: Pair, depth: Size {
+    if value.has_term(0, whole)
+        and every at in 1..=depth { value.has_term(at, (old term_at)(at)) } {
+      result.may_be(value, depth)
+    }
+  }
+
+  Number.from_source(Source.of_rule(Rule { whole, term_at }))
 }
 
 pub fn Number.sqrt(square: Int) -> Number fails NegativeSquare {
@@ -101,7 +141,7 @@ pub fn Number.sqrt_of_ratio(square: Ratio) -> Number fails NegativeSquare {
 
   root = Surd.root_of(square.point())
   if root.exact_value() is some(value) { return Number { node: Node.exact(value) } }
-  Number { node: Node.reading(:root(root)) }
+  Number.from_source(:root(root))
 }
 
 // The four operations read no terms, and leave that to the result's steps.

@@ -62,8 +62,8 @@ spec fn Operation.may_be(self, value: Pair, depth: Int) -> Bool {
 }
 
 pub fn Node.exact(take value: Point) -> Node {
-  claim every depth: Int {
-    if (old value).value().is_upright() { result.may_be((old value).value(), depth) }
+  claim every same: Pair, depth: Int {
+    result.may_be(same, depth) == Range.exactly(old value).holds(same)
   }
 
   Node { range: :exactly(value), feed: :nothing }

@@ -35,6 +35,32 @@ pub spec fn Pair.after(self, term: Int) -> Pair {
   Pair { top: @bottom, bottom: @top - term * @bottom }
 }
 
+// term + 1 / self.
+pub spec fn Pair.before(self, term: Int) -> Pair {
+  Pair { top: term * @top + @bottom, bottom: @top }
+}
+
+// The continued fraction with these terms, and then this tail.
+pub spec fn Pair.preceded_by(self, terms: [Int]) -> Pair {
+  first = terms.first() else return self
+  @preceded_by(terms[1..]).before(first)
+}
+
+// The continued fraction with just these terms.
+pub spec fn Pair.of_terms(terms: [Int]) -> Pair { Pair { top: 1, bottom: 0 }.preceded_by(terms) }
+
+// What Euclid's algorithm leaves of the value after this many terms.
+pub spec fn Pair.tail_at(self, position: Int) -> Pair {
+  if position <= 0 { return self }
+  tail = @tail_at(position - 1)
+  if tail.bottom > 0 { tail.after(tail.top.floor_div(tail.bottom)) } else { tail }
+}
+
+// The value's continued fraction has this term at this position, where 0 is the whole part.
+pub spec fn Pair.has_term(self, position: Int, term: Int) -> Bool {
+  @tail_at(position).has_floor(term)
+}
+
 // `@top * a + @bottom * b`, taking the tops and the bottoms separately.
 pub spec fn Pair.blend(self, a: Pair, b: Pair) -> Pair {
   Pair { top: @top * a.top + @bottom * b.top, bottom: @top * a.bottom + @bottom * b.bottom }
@@ -72,4 +98,23 @@ pub proof fn floor_is_shared(low: Pair, value: Pair, high: Pair, term: Int) {
 
   // It's below the next whole number, by way of high.
   order_is_transitive(value, high, Pair { top: term + 1, bottom: 1 })
+}
+
+pub proof fn one_more_term(tail: Pair, terms: [Int], last: Int) {
+  claim tail.preceded_by(terms + [last]) == tail.before(last).preceded_by(terms)
+
+  if terms.size > 0 {
+    prove (terms + [last])[1..] == terms[1..] + [last]
+    one_more_term(tail, terms[1..], last)
+  }
+}
+
+pub proof fn next_tail(value: Pair, position: Int, term: Int) {
+  require position >= 0, value.has_term(position, term)
+  claim value.tail_at(position + 1) == value.tail_at(position).after(term)
+
+  tail = value.tail_at(position)
+  prove tail.bottom > 0
+  scaling_keeps_order(term, tail.top.floor_div(tail.bottom), tail.bottom)
+  prove tail.top.floor_div(tail.bottom) == term
 }

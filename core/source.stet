@@ -1,7 +1,9 @@
 // An input, which is read one term at a time.
+part proofs/source
+
 import big { Integer }
-import ./pair { Pair }
-import ./pattern { Pattern }
+import ./pair { Pair, next_tail }
+import ./pattern { Pattern, are_canonical }
 import ./point { Point }
 import ./range { Range }
 import ./surd { Surd }
@@ -28,6 +30,68 @@ pub spec fn Source.may_be(self, value: Pair, depth: Int) -> Bool {
         and (tail.bottom == 0) == reading.is_last
         and (reading.is_last or reading.rest.may_be(tail, depth - 1))
     }
+}
+
+// The value has the term that the rule gives at this position.
+pub spec fn Rule.agrees_with(self, value: Pair, position: Size) -> Bool {
+  value.has_term(position, if position == 0 { @whole } else { @term_at(position) })
+}
+
+pub fn Source.of_pattern(take pattern: Pattern) -> Source {
+  spec terms = (old pattern).listed()
+  claim if (old pattern).is_finite() and are_canonical(terms) {
+    Pair.of_terms(terms).bottom > 0
+      and every depth: Size { result.may_be(Pair.of_terms(terms), depth) }
+  }
+
+  claim every value: Pair, depth: Size {
+    if not (old pattern).is_finite()
+        and every at in 0..=depth { value.has_term(at, (old pattern).term_value(at)) } {
+      result.may_be(value, depth)
+    }
+  }
+
+  shared_pattern = Frozen.of(pattern)
+  prove if shared_pattern.is_finite() and are_canonical(terms) {
+    every depth: Size {
+      Pair.of_terms(terms).bottom > 0
+        and Source.pattern(shared_pattern, 0).may_be(Pair.of_terms(terms), depth)
+    }
+  } by {
+    prove every depth: Size {
+      Pair.of_terms(terms).bottom > 0
+        and Source.pattern(shared_pattern, 0).may_be(Pair.of_terms(terms), depth)
+    } by {
+      list_gives(shared_pattern, 0, depth)
+    }
+  }
+
+  prove every value: Pair, depth: Size {
+    if not shared_pattern.is_finite()
+        and every at in 0..=depth { value.has_term(at, shared_pattern.term_value(at)) } {
+      Source.pattern(shared_pattern, 0).may_be(value, depth)
+    }
+  } by {
+    cycle_gives(shared_pattern, 0, value, depth)
+  }
+
+  :pattern(shared_pattern, 0)
+}
+
+pub fn Source.of_rule(take rule: Rule) -> Source {
+  claim every value: Pair, depth: Size {
+    if every at in 0..=depth { (old rule).agrees_with(value, at) } { result.may_be(value, depth) }
+  }
+
+  prove every value: Pair, depth: Size {
+    if every at in 0..=depth { rule.agrees_with(value, at) } {
+      Source.rule(rule, 0).may_be(value, depth)
+    }
+  } by {
+    rule_gives(rule, 0, value, depth)
+  }
+
+  :rule(rule, 0)
 }
 
 pub fn Source.read(self) -> Reading {

@@ -11,7 +11,7 @@ import ./core/form { Operator }
 import ./core/node { Node }
 import ./core/pair { Pair }
 import ./core/pattern { Pattern, are_positive_after_first, is_valid_cycle, term_of }
-import ./core/source { Rule, Source }
+import ./core/source { Rule, Source, root_is_enclosed }
 import ./core/surd { Surd }
 import ./expansion { default_work_limit }
 import ./ratio
@@ -65,6 +65,24 @@ spec fn Number.has_pattern(self, start: [Int], cycle: [Progression]) -> Bool {
     if every at in 0..=depth { value.has_term(at, term_of(start, cycle, at)) } {
       @may_be(value, depth)
     }
+  }
+}
+
+// Either the number is exactly the root, or it may be any value that's near enough to the root.
+spec fn Number.is_root_of(self, square: Pair) -> Bool {
+  (any root: Pair {
+    root.is_size() and root.squared().gap_to(square) == 0 and @is_exactly(root)
+  })
+    or every depth: Size {
+      any low: Pair, high: Pair {
+        square.has_root_between(low, high) and @may_be_any_between(low, high, depth)
+      }
+    }
+}
+
+spec fn Number.may_be_any_between(self, low: Pair, high: Pair, depth: Int) -> Bool {
+  every value: Pair {
+    if value.is_between(low, high) { @may_be(value, depth) }
   }
 }
 
@@ -133,15 +151,37 @@ pub fn Number.from_rule(whole: Int, take term_at: fn(Int) -> Term) -> Number {
 }
 
 pub fn Number.sqrt(square: Int) -> Number fails NegativeSquare {
+  claim succeeds == (square >= 0)
+  claim if succeeds { result.is_root_of(Pair { top: square, bottom: 1 }) }
+
   Number.sqrt_of_ratio(Ratio.whole(square))
 }
 
 pub fn Number.sqrt_of_ratio(square: Ratio) -> Number fails NegativeSquare {
+  claim succeeds == (square.value().top >= 0)
+  claim if succeeds { result.is_root_of(square.value()) }
+
+  prove if square.numerator.negative { not square.numerator.magnitude.is_zero() }
   if square.numerator.negative { fail NegativeSquare {} }
 
   root = Surd.root_of(square.point())
-  if root.exact_value() is some(value) { return Number { node: Node.exact(value) } }
-  Number.from_source(:root(root))
+  if root.exact_value() is some(value) {
+    spec fraction = value.value()
+    exact = Number { node: Node.exact(value) }
+    prove fraction.squared().gap_to(square.value()) == 0 and exact.is_exactly(fraction)
+    return exact
+  }
+
+  spec surd = root
+  number = Number.from_source(:root(root))
+  prove every depth: Size {
+    (low, high) = (surd.value().end(depth, false), surd.value().end(depth, true))
+    square.value().has_root_between(low, high) and number.may_be_any_between(low, high, depth)
+  } by {
+    root_is_enclosed(surd, square.value(), depth)
+  }
+
+  number
 }
 
 // The four operations read no terms, and leave that to the result's steps.

@@ -19,6 +19,19 @@ pub spec fn Pair.is_below(self, high: Pair) -> Bool {
     and (@gap_to(high) > 0 or (@bottom == 0 and high.bottom == 0 and @top < 0 < high.top))
 }
 
+pub spec fn Pair.is_between(self, low: Pair, high: Pair) -> Bool {
+  @bottom > 0 and low.gap_to(self) > 0 and @gap_to(high) > 0
+}
+
+pub spec fn Pair.squared(self) -> Pair { Pair { top: @top * @top, bottom: @bottom * @bottom } }
+
+pub spec fn Pair.is_size(self) -> Bool { @top >= 0 and @bottom > 0 }
+
+// This value's square root is above `low` and below `high`.
+pub spec fn Pair.has_root_between(self, low: Pair, high: Pair) -> Bool {
+  low.is_size() and high.is_size() and @is_between(low.squared(), high.squared())
+}
+
 pub spec fn Pair.flipped(self) -> Pair { Pair { top: -@top, bottom: -@bottom } }
 
 pub spec fn Pair.upright(self) -> Pair {

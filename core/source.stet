@@ -5,6 +5,7 @@ import big { Integer }
 import ./pair { Pair, next_tail }
 import ./pattern { Pattern, are_canonical }
 import ./point { Point }
+import ./quadratic { divides_exactly, ends_enclose, next_is_tail }
 import ./range { Range }
 import ./surd { Surd }
 

@@ -219,6 +219,7 @@ fn Number.combine(take self, operator: Operator, take other: Number) -> Number {
 // Returns an expansion that's ready to give this number's first term.
 pub fn Number.expand(self) -> Expansion {
   claim result.terms_read == 0
+  claim every tail: Pair { result.value_with(tail) == tail }
   claim every value: Pair, depth: Size {
     if @may_be(value, depth) { result.may_be(value, value, depth) }
   }

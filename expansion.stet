@@ -1,9 +1,9 @@
 // Working out a number's terms, one step at a time.
 import big { Integer }
 import ./bounds { Bounds }
-import ./core/convergents { Convergents }
+import ./core/convergents { Convergents, term_improves }
 import ./core/node { Node }
-import ./core/pair { Pair }
+import ./core/pair { Pair, neighbor_is_reduced }
 import ./ratio { DivisionByZero, Ratio }
 
 // How many input terms a step may read, unless its caller says otherwise.
@@ -24,7 +24,24 @@ pub type Expansion { tail: Node, given: Convergents, pub readonly terms_read: Si
 // Inputs that agree with the first `depth` terms of each source can give this value, and leave this
 // tail after the terms given so far.
 internal spec fn Expansion.may_be(self, value: Pair, tail: Pair, depth: Int) -> Bool {
-  @tail.may_be(tail, depth - @terms_read) and @given.value_with(tail) == value
+  @tail.may_be(tail, depth - @terms_read)
+    and @given.value_with(tail) == value
+    and @given.can_lead_to(tail)
+}
+
+// The terms so far and then this tail make this value.
+internal spec fn Expansion.value_with(self, tail: Pair) -> Pair { @given.value_with(tail) }
+
+// The value of the terms so far, which is infinite before the first.
+internal spec fn Expansion.ratio(self) -> Pair { @given.latest.value() }
+
+// The expansion has given the outcome's term, if it has one, since the earlier one.
+spec fn Expansion.has_given(self, outcome: Outcome, earlier: Expansion) -> Bool {
+  if outcome is :term(term) {
+    @given.extend(earlier.given, term.value())
+  } else {
+    @given == earlier.given
+  }
 }
 
 // The outcome is right for a number that had this tail, and the expansion is what's left of it.
@@ -36,7 +53,9 @@ internal spec fn Expansion.follows(
   depth: Int,
 ) -> Bool {
   match outcome {
-    :term(term) => tail.has_floor(term.value()) and @may_be(value, tail.after(term.value()), depth)
+    :term(term) => tail.has_floor(term.value())
+      and @ratio().bottom > 0
+      and @may_be(value, tail.after(term.value()), depth)
     :finished => tail.bottom == 0 and @may_be(value, tail, depth)
     :unsettled => @may_be(value, tail, depth)
   }
@@ -44,6 +63,7 @@ internal spec fn Expansion.follows(
 
 internal fn Expansion.new(take number: Node) -> Expansion {
   claim result.terms_read == 0
+  claim every tail: Pair { result.value_with(tail) == tail }
   claim every value: Pair, depth: Size {
     if (old number).may_be(value, depth) { result.may_be(value, value, depth) }
   }
@@ -70,8 +90,43 @@ pub fn Expansion.step(self, work_limit: Size = default_work_limit) -> Step fails
     }
   }
 
+  // The ratio is the value of the terms so far, and a new one is closer than the last.
+  claim if succeeds {
+    every tail: Pair {
+      result.rest.value_with(tail)
+        == @value_with(if result.outcome is :term(term) { tail.before(term.value()) } else { tail })
+    }
+  }
+
+  claim if succeeds { (result.ratio is none) == (result.rest.ratio().bottom == 0) }
+  claim if succeeds and result.ratio is some(ratio) and result.rest.ratio().bottom > 0 {
+    ratio.value() == result.rest.ratio() and ratio.value().is_in_lowest_terms()
+  }
+
+  claim if succeeds and result.outcome is :term(term) and @ratio().bottom != 0 {
+    every value: Pair, tail: Pair, depth: Size {
+      if @may_be(value, tail, depth) and tail.has_floor(term.value()) {
+        result.rest.ratio().is_closer(@ratio(), value)
+      }
+    }
+  }
+
   var rest = copy self
   outcome = rest.advance(work_limit)
+  proof if rest.ratio().bottom > 0 {
+    neighbor_is_reduced(rest.ratio(), rest.given.previous.value())
+  }
+
+  proof if outcome is :term(term) and @ratio().bottom != 0 {
+    prove every tail: Pair {
+      if @given.can_lead_to(tail) and tail.has_floor(term.value()) {
+        rest.ratio().is_closer(@ratio(), @value_with(tail))
+      }
+    } by {
+      term_improves(@given, rest.given, tail, term.value())
+    }
+  }
+
   Step { outcome, ratio: Ratio.reduce(rest.given.latest), bounds: rest.bounds(), rest }
 }
 
@@ -85,6 +140,7 @@ fn Expansion.bounds(self) -> Bounds {
 
 fn Expansion.advance(edit self, work_limit: Size) -> Outcome fails DivisionByZero {
   claim old @terms_read <= @terms_read <= old @terms_read + work_limit
+  claim if succeeds { @has_given(result, old self) }
   claim if succeeds and result is :unsettled { @terms_read == old @terms_read + work_limit }
   claim every value: Pair, tail: Pair, depth: Size {
     if (old self).may_be(value, tail, depth) and depth >= old @terms_read + work_limit {
@@ -95,6 +151,7 @@ fn Expansion.advance(edit self, work_limit: Size) -> Outcome fails DivisionByZer
   var work_left = work_limit
   loop {
     invariant @terms_read + work_left == old @terms_read + work_limit and work_left <= work_limit
+    invariant @given == old @given
     invariant every value: Pair, tail: Pair, depth: Size {
       if (old self).may_be(value, tail, depth) and depth >= old @terms_read + work_limit {
         @may_be(value, tail, depth)
@@ -112,6 +169,7 @@ fn Expansion.advance(edit self, work_limit: Size) -> Outcome fails DivisionByZer
 
 fn Expansion.take_term(edit self) -> Integer? {
   claim @terms_read == old @terms_read
+  claim @has_given(if result is some(term) { :term(term) } else { :unsettled }, old self)
   claim if result is none { @tail.range.certain_term() is none }
   claim every value: Pair, tail: Pair, depth: Size {
     if (old self).may_be(value, tail, depth) {
@@ -133,7 +191,7 @@ fn Expansion.take_term(edit self) -> Integer? {
 fn Expansion.read(edit self) {
   // No input term is read once the next output term is certain.
   proved require @tail.range.certain_term() is none
-  claim @terms_read == old @terms_read + 1
+  claim @terms_read == old @terms_read + 1 and @given == old @given
   claim every value: Pair, tail: Pair, depth: Size {
     if (old self).may_be(value, tail, depth)
         and not (old @tail).is_waiting()

@@ -1,9 +1,12 @@
 // The package's main promise, stated for any number of steps. This file is only here for its proof.
 import big { Integer }
-import ./confrac { Bounds, DivisionByZero, Number }
-import ./core/pair { Pair }
+import ./confrac { Bounds, DivisionByZero, Number, Ratio }
+import ./core/pair { Pair, one_more_term }
 
-pub data Answer { terms: List<Integer>, bounds: Bounds }
+// The ratio and the bounds are those of the last step.
+pub data Answer { terms: List<Integer>, ratio: Ratio?, bounds: Bounds }
+
+spec fn values(terms: [Integer]) -> [Int] { terms.map(term => term.value()) }
 
 // What's left of a value's continued fraction after these terms.
 spec fn tail_after(value: Pair, terms: [Integer]) -> Pair {
@@ -18,30 +21,58 @@ spec fn begins_with(value: Pair, terms: [Integer]) -> Bool {
   begins_with(value, earlier) and tail_after(value, earlier).has_floor(last.value())
 }
 
+// The ratio is the value of the terms, in lowest terms, and is closer than it was without the last.
+spec fn is_ratio_of(ratio: Ratio?, terms: [Integer], value: Pair) -> Bool {
+  some(latest) = ratio else return terms.is_empty()
+  terms.size > 0
+    and latest.value() == Pair.of_terms(values(terms))
+    and latest.value().is_in_lowest_terms()
+    and (terms.size == 1
+      or latest.value().is_closer(Pair.of_terms(values(terms[..terms.size - 1])), value))
+}
+
 // Takes one step for each work limit, resuming each time. Any value that agrees with as many input
 // terms as the steps could read begins with the terms that they gave, and is within their bounds.
 pub fn take_steps(number: Number, work_limits: [Size]) -> Answer fails DivisionByZero {
   claim every value: Pair, depth: Size {
     if number.may_be(value, depth) and depth >= work_limits.sum() {
-      succeeds and begins_with(value, result.terms) and result.bounds.holds(value)
+      succeeds
+        and begins_with(value, result.terms)
+        and result.bounds.holds(value)
+        and is_ratio_of(result.ratio, result.terms, value)
     }
   }
 
   var rest = number.expand(), terms = List<Integer>(), bounds = Bounds.unbounded
+  var ratio: Ratio? = none
   for at, work_limit in work_limits {
     invariant rest.terms_read <= work_limits[..at].sum()
+    invariant every tail: Pair { rest.value_with(tail) == tail.preceded_by(values(terms)) }
     invariant every value: Pair, depth: Size {
       if number.may_be(value, depth) and depth >= work_limits.sum() {
         rest.may_be(value, tail_after(value, terms), depth)
           and begins_with(value, terms)
           and bounds.holds(value)
+          and is_ratio_of(ratio, terms, value)
       }
     }
 
     step = rest.step(work_limit)
-    if step.outcome is :term(term) { terms.push(term) }
-    (rest, bounds) = (step.rest, step.bounds)
+    spec end = Pair { top: 1, bottom: 0 }
+    prove rest.ratio() == rest.value_with(end) and step.rest.ratio() == step.rest.value_with(end)
+    if step.outcome is :term(term) {
+      prove values(terms + [term]) == values(terms) + [term.value()]
+      prove every tail: Pair {
+        step.rest.value_with(tail) == tail.preceded_by(values(terms + [term]))
+      } by {
+        one_more_term(tail, values(terms), term.value())
+      }
+
+      terms.push(term)
+    }
+
+    (rest, ratio, bounds) = (step.rest, step.ratio, step.bounds)
   }
 
-  Answer { terms, bounds }
+  Answer { terms, ratio, bounds }
 }

@@ -51,15 +51,22 @@ internal fn Ratio.point(self) -> Point { Point { top: @numerator, bottom: @denom
 internal fn Ratio.reduce(point: Point) -> Ratio? {
   claim (result is none) == (point.value().bottom == 0)
   claim if result is some(ratio) { ratio.value().gap_to(point.value()) == 0 }
+  claim if result is some(ratio) and point.value().is_in_lowest_terms() {
+    ratio.value() == point.value()
+  }
 
   if not point.is_finite() { return none }
 
   common = point.top.magnitude.gcd(point.bottom.magnitude)
   divisor = Integer.from_sign_and_magnitude(point.bottom.negative, common)
-  Ratio {
+  ratio = Ratio {
     numerator: divide_exactly(point.top, divisor),
     denominator: divide_exactly(point.bottom, divisor),
   }
+
+  prove point.value().gap_to(ratio.value()) == 0
+  prove if point.value().is_in_lowest_terms() { divisor.value() == 1 }
+  ratio
 }
 
 fn divide_exactly(number: Integer, divisor: Integer) -> Integer {

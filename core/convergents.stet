@@ -13,15 +13,42 @@ pub spec fn Convergents.value_with(self, tail: Pair) -> Pair {
   tail.blend(@latest.value(), @previous.value())
 }
 
+// Either there's no term yet, or the tail is above 1, as it is after a true term.
+pub spec fn Convergents.can_lead_to(self, tail: Pair) -> Bool {
+  if @latest.value().bottom == 0 {
+    @latest.value().top == 1 and @previous.value() == Pair { top: 0, bottom: 1 }
+  } else {
+    @latest.value().bottom > 0 and @previous.value().bottom >= 0 and tail.top > tail.bottom
+  }
+}
+
+// These are the earlier convergents, with one more term.
+pub spec fn Convergents.extend(self, earlier: Convergents, term: Int) -> Bool {
+  @latest.value() == earlier.value_with(Pair { top: term, bottom: 1 })
+    and @previous.value() == earlier.latest.value()
+}
+
 pub fn Convergents.new() -> Convergents {
-  claim every tail: Pair { result.value_with(tail) == tail }
+  claim result.latest.value().bottom == 0
+  claim every tail: Pair { result.value_with(tail) == tail and result.can_lead_to(tail) }
 
   Convergents { latest: Point.infinity(), previous: Point.of(0, 1) }
 }
 
 pub fn Convergents.push(edit self, term: Integer) {
+  claim @extend(old self, term.value())
+  claim every tail: Pair {
+    if (old self).can_lead_to(tail) and tail.has_floor(term.value()) {
+      @latest.value().bottom > 0 and @can_lead_to(tail.after(term.value()))
+    }
+  }
+
   claim every tail: Pair {
     @value_with(tail.after(term.value())) == (old self).value_with(tail)
+  }
+
+  prove every tail: Pair {
+    if tail.top > tail.bottom and tail.has_floor(term.value()) { term.value() >= 1 }
   }
 
   self = Convergents { latest: scale_and_add(term, @latest, @previous), previous: @latest }
@@ -32,4 +59,25 @@ pub fn Convergents.with_tail(self, tail: Point) -> Point {
   claim result.value() == @value_with(tail.value())
 
   blend(tail, @latest, @previous)
+}
+
+// A true term makes the gap to the value smaller, and the bottom no smaller.
+pub proof fn term_improves(before: Convergents, after: Convergents, tail: Pair, term: Int) {
+  spec (old_ratio, new_ratio) = (before.latest.value(), after.latest.value())
+
+  require before.can_lead_to(tail), tail.has_floor(term), after.extend(before, term)
+
+  claim if old_ratio.bottom != 0 { new_ratio.is_closer(old_ratio, before.value_with(tail)) }
+
+  if old_ratio.bottom != 0 {
+    (value, unit) = (before.value_with(tail), old_ratio.gap_to(before.previous.value()))
+    remainder = tail.after(term).bottom
+    prove old_ratio.gap_to(value) == unit * tail.bottom
+    prove new_ratio.gap_to(value) == -unit * remainder
+    prove old_ratio.gap_to(value).abs() == tail.bottom
+      and new_ratio.gap_to(value).abs() == remainder
+    prove term >= 1
+    prove new_ratio.bottom >= old_ratio.bottom
+    prove remainder * old_ratio.bottom < tail.bottom * new_ratio.bottom
+  }
 }

@@ -23,6 +23,18 @@ pub spec fn Pair.is_between(self, low: Pair, high: Pair) -> Bool {
   @bottom > 0 and low.gap_to(self) > 0 and @gap_to(high) > 0
 }
 
+// No fraction with this value has a smaller bottom.
+pub spec fn Pair.is_in_lowest_terms(self) -> Bool {
+  @bottom > 0 and every same: Pair {
+    if same.bottom > 0 and @gap_to(same) == 0 { same.bottom >= @bottom }
+  }
+}
+
+// This fraction is nearer the target than `other` is.
+pub spec fn Pair.is_closer(self, other: Pair, target: Pair) -> Bool {
+  @gap_to(target).abs() * other.bottom < other.gap_to(target).abs() * @bottom
+}
+
 pub spec fn Pair.squared(self) -> Pair { Pair { top: @top * @top, bottom: @bottom * @bottom } }
 
 pub spec fn Pair.is_size(self) -> Bool { @top >= 0 and @bottom > 0 }
@@ -130,4 +142,18 @@ pub proof fn next_tail(value: Pair, position: Int, term: Int) {
   prove tail.bottom > 0
   scaling_keeps_order(term, tail.top.floor_div(tail.bottom), tail.bottom)
   prove tail.top.floor_div(tail.bottom) == term
+}
+
+// Two fractions with a gap of 1 are each in lowest terms.
+pub proof fn neighbor_is_reduced(value: Pair, neighbor: Pair) {
+  require value.bottom > 0, value.gap_to(neighbor).abs() == 1
+  claim value.is_in_lowest_terms()
+
+  prove every same: Pair {
+    if same.bottom > 0 and value.gap_to(same) == 0 { same.bottom >= value.bottom }
+  } by {
+    prove value.gap_to(neighbor) * same.bottom
+      == value.gap_to(same) * neighbor.bottom + same.gap_to(neighbor) * value.bottom
+    prove same.bottom == same.gap_to(neighbor).abs() * value.bottom
+  }
 }

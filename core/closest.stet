@@ -1,6 +1,9 @@
 // Finds the fraction that's closest to another, among those with a small enough top and bottom.
+part proofs/closest
+
 import big { Integer }
 import ./convergents { Convergents }
+import ./pair { Pair, neighbor_is_reduced, order_is_transitive }
 import ./point { Point, scale_and_add }
 import ./range { Range }
 
@@ -9,42 +12,94 @@ pub type Limit = Int where it >= 1
 // The limit on the top ignores its sign.
 pub data Limits { top: Limit?, bottom: Limit }
 
-// A tie goes to the smaller bottom, and then to the one nearer zero. The value's bottom has to be
-// positive.
+pub spec fn Limits.allow(self, ratio: Pair) -> Bool {
+  1 <= ratio.bottom <= @bottom and if @top is some(limit) { ratio.top.abs() <= limit } else { true }
+}
+
+// A tie goes to the smaller bottom, and then to the one nearer zero.
+spec fn beats(a: Pair, b: Pair, value: Pair) -> Bool {
+  is_simpler = a.bottom < b.bottom or (a.bottom == b.bottom and a.top.abs() < b.top.abs())
+  a.is_closer(b, value) or (is_simpler and not b.is_closer(a, value))
+}
+
+// The ratio is within the limits, and no other that is would be better for this value.
+pub spec fn Limits.have_best(self, ratio: Pair, value: Pair) -> Bool {
+  @allow(ratio) and every other: Pair {
+    if @allow(other) { not beats(other, ratio, value) }
+  }
+}
+
 pub fn closest(value: Point, limits: Limits) -> Point {
+  proved require value.value().bottom > 0
+  claim limits.have_best(result.value(), value.value())
+
   size = Point { top: value.top.abs(), bottom: value.bottom }
   best = closest_to_size(size, limits)
+  proof mirrored(limits, best.value(), size.value())
   if value.top.negative { Point { top: best.top.neg(), bottom: best.bottom } } else { best }
 }
 
 // Returns the fraction that's closest to every value between the ends, or none if they don't share
 // one. The ends are left out, so another fraction may tie with it there.
 pub fn closest_between(low: Point, high: Point, limits: Limits) -> Point? {
+  proved require low.value().bottom > 0 and high.value().bottom > 0
+
   best = closest(low.mediant(high), limits)
   if is_beaten(best, low, limits) or is_beaten(best, high, limits) { none } else { best }
 }
 
 fn is_beaten(candidate: Point, value: Point, limits: Limits) -> Bool {
+  proved require value.value().bottom > 0
+
   is_closer(closest(value, limits), candidate, value)
 }
 
 fn closest_to_size(size: Point, limits: Limits) -> Point {
+  proved require size.value().is_size()
+  claim limits.have_best(result.value(), size.value())
+
   var tail = Range.exactly(size), given = Convergents.new()
-  while tail.take_term() is some(term) {
+  spec var rest = size.value()
+  loop {
+    invariant tail is :exactly(_) and tail.holds(rest) and rest.top >= 0
+    invariant given.value_with(rest) == size.value() and given.can_lead_to(rest)
+    invariant limits.fit(given.latest.value()) and limits.fit(given.previous.value())
+
+    term = tail.take_term() else break
+    prove rest.has_floor(term.value()) and term.value() >= 0
     if largest_term(given, limits) is some(largest) and largest.compare(term) < 0 {
       // These two are on opposite sides of the value, and nothing between them is small enough.
       other = scale_and_add(largest, given.latest, given.previous)
+      spec (fitting, too_large) =
+        (Whole { value: largest.value() }, Whole { value: largest.value() + 1 })
+      prove limits.fit(with_term(given, fitting.value))
+        and not limits.fit(with_term(given, too_large.value))
+      proof last_term_decides(limits, given, rest, term.value(), largest.value(), other.value())
       return if is_closer(other, given.latest, size) { other } else { given.latest }
     }
 
+    spec next = Whole { value: term.value() }
+    prove limits.fit(with_term(given, next.value))
     given.push(term)
+    spec rest = rest.after(term.value())
   }
 
+  prove rest.bottom == 0
+  proof exact_is_best(limits, given.latest.value(), given.previous.value(), size.value())
   given.latest
 }
 
 // Returns the largest next term whose ratio is within the limits, or none if any would do.
 fn largest_term(given: Convergents, limits: Limits) -> Integer? {
+  proved require limits.fit(given.latest.value()) and limits.fit(given.previous.value())
+  claim if result is some(largest) { largest.value() >= 0 }
+  claim every term: Whole {
+    if term.value >= 0 {
+      limits.fit(with_term(given, term.value))
+        == if result is some(largest) { term.value <= largest.value() } else { true }
+    }
+  }
+
   by_bottom = times_within(limits.bottom, given.latest.bottom, given.previous.bottom)
   top_limit = limits.top else return by_bottom
   by_top = times_within(top_limit, given.latest.top, given.previous.top) else return by_bottom
@@ -53,10 +108,21 @@ fn largest_term(given: Convergents, limits: Limits) -> Integer? {
 
 // Returns how many times `step` can be added to `start` within the limit, or none if it's zero.
 fn times_within(limit: Limit, step: Integer, start: Integer) -> Integer? {
+  proved require step.value() >= 0 and 0 <= start.value() <= limit
+  claim if result is some(times) { times.value() >= 0 }
+  claim every term: Whole {
+    if term.value >= 0 {
+      (0 <= term.value * step.value() + start.value() <= limit)
+        == if result is some(times) { term.value <= times.value() } else { true }
+    }
+  }
+
   Integer.from_int(limit).sub(start).div_rem_floor(step)?.quotient
 }
 
 // Either candidate may be infinite, and is then the farther one.
 fn is_closer(a: Point, b: Point, target: Point) -> Bool {
+  claim result == a.value().is_closer(b.value(), target.value())
+
   a.gap_to(target).abs().mul(b.bottom).compare(b.gap_to(target).abs().mul(a.bottom)) < 0
 }

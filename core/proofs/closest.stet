@@ -1,0 +1,158 @@
+// Why no fraction within the limits beats the one that's found.
+part of closest
+
+// A whole number of any size.
+spec data Whole { value: Int }
+
+// Neither part is negative or over its limit. Unlike `allow`, this takes in infinity.
+spec fn Limits.fit(self, point: Pair) -> Bool {
+  0 <= point.bottom <= @bottom
+    and point.top >= 0
+    and if @top is some(limit) { point.top <= limit } else { true }
+}
+
+spec fn with_term(given: Convergents, term: Int) -> Pair {
+  given.value_with(Pair { top: term, bottom: 1 })
+}
+
+spec fn negated(value: Pair) -> Pair { Pair { top: -value.top, bottom: value.bottom } }
+
+// Its order is that of the distances from one value.
+spec fn distance(ratio: Pair, value: Pair) -> Pair {
+  Pair { top: ratio.gap_to(value).abs(), bottom: ratio.bottom }
+}
+
+proof fn mirrored(limits: Limits, best: Pair, value: Pair) {
+  require limits.have_best(best, value)
+  claim limits.have_best(negated(best), negated(value))
+
+  prove every other: Pair {
+    if limits.allow(other) { not beats(other, negated(best), negated(value)) }
+  } by {
+    prove limits.allow(negated(other))
+    prove distance(other, negated(value)) == distance(negated(other), value)
+    prove distance(negated(best), negated(value)) == distance(best, value)
+    prove not beats(negated(other), best, value)
+  }
+}
+
+proof fn exact_is_best(limits: Limits, best: Pair, neighbor: Pair, value: Pair) {
+  require limits.allow(best), best.gap_to(neighbor).abs() == 1
+  require value.bottom > 0, best.gap_to(value) == 0
+  claim limits.have_best(best, value)
+
+  neighbor_is_reduced(best, neighbor)
+  prove every other: Pair {
+    if limits.allow(other) { not beats(other, best, value) }
+  } by {
+    if other.gap_to(value) == 0 {
+      order_is_transitive(best, value, other)
+      order_is_transitive(other, value, best)
+      prove best.gap_to(other) == 0
+    }
+  }
+}
+
+// A fraction that's at or beyond one of two neighbors doesn't beat it for a value between them.
+proof fn beyond_neighbor(near: Pair, far: Pair, weights: Pair, parts: Pair) {
+  spec (value, other) = (weights.blend(near, far), parts.blend(near, far))
+
+  require near.top >= 0, near.bottom >= 0, far.bottom >= 0, near.gap_to(far).abs() == 1
+  require weights.top > 0, weights.bottom > 0, value.bottom > 0
+  require parts.bottom <= 0, other.bottom > 0
+
+  claim near.bottom > 0 and not beats(other, near, value)
+
+  unit = near.gap_to(far)
+  span = parts.top * weights.bottom - parts.bottom * weights.top
+  prove parts.top * near.bottom > 0
+  prove parts.top > 0 and near.bottom > 0
+  prove span > 0
+  prove near.gap_to(value) == unit * weights.bottom and other.gap_to(value) == unit * span
+  prove near.gap_to(value).abs() == weights.bottom and other.gap_to(value).abs() == span
+  prove span * near.bottom - weights.bottom * other.bottom == -parts.bottom * value.bottom
+  if parts.bottom == 0 {
+    prove other.bottom >= near.bottom and other.top >= near.top
+  } else {
+    prove near.is_closer(other, value)
+  }
+}
+
+proof fn beaten_in_turn(a: Pair, b: Pair, c: Pair, value: Pair) {
+  require a.bottom > 0, b.bottom > 0, c.bottom > 0
+  require not beats(b, a, value), not beats(c, b, value)
+  claim not beats(c, a, value)
+
+  order_is_transitive(distance(a, value), distance(b, value), distance(c, value))
+}
+
+// Any fraction between two neighbors has parts at least as large as the sums of theirs.
+proof fn neighbors_decide(limits: Limits, a: Pair, b: Pair, weights: Pair, other: Pair) {
+  spec value = weights.blend(a, b)
+
+  require limits.fit(a), limits.fit(b), a.gap_to(b).abs() == 1
+  require not limits.fit(Pair { top: a.top + b.top, bottom: a.bottom + b.bottom })
+  require weights.top > 0, weights.bottom > 0, value.bottom > 0, limits.allow(other)
+
+  claim (a.bottom > 0 and not beats(other, a, value))
+    or (b.bottom > 0 and not beats(other, b, value))
+
+  unit = a.gap_to(b)
+  parts = Pair { top: unit * other.gap_to(b), bottom: unit * a.gap_to(other) }
+  prove unit * unit == 1
+  prove parts.blend(a, b)
+    == Pair { top: unit * unit * other.top, bottom: unit * unit * other.bottom }
+  prove parts.blend(a, b) == other
+  if parts.bottom <= 0 {
+    beyond_neighbor(a, b, weights, parts)
+  } else if parts.top <= 0 {
+    swapped = Pair { top: weights.bottom, bottom: weights.top }
+    beyond_neighbor(b, a, swapped, Pair { top: parts.bottom, bottom: parts.top })
+  } else {
+    prove other.top >= a.top + b.top and other.bottom >= a.bottom + b.bottom
+  }
+}
+
+// If the next term is too large, the best is the latest ratio or the one with the largest that
+// fits.
+proof fn last_term_decides(
+  limits: Limits,
+  given: Convergents,
+  tail: Pair,
+  term: Int,
+  largest: Int,
+  other: Pair,
+) {
+  spec (latest, value) = (given.latest.value(), given.value_with(tail))
+  spec best = if other.is_closer(latest, value) { other } else { latest }
+
+  require given.can_lead_to(tail), tail.has_floor(term), 0 <= largest < term, value.bottom > 0
+  require other == with_term(given, largest), limits.fit(given.previous.value())
+  require limits.fit(latest), limits.fit(other), not limits.fit(with_term(given, largest + 1))
+
+  claim limits.have_best(best, value)
+
+  weights = Pair { top: tail.top - largest * tail.bottom, bottom: tail.bottom }
+  unit = latest.gap_to(other)
+  scaling_keeps_order(largest, term, tail.bottom)
+  prove weights.top >= weights.bottom > 0
+  prove weights.blend(latest, other) == value
+  prove unit == latest.gap_to(given.previous.value())
+  prove latest.gap_to(value) == unit * weights.bottom and other.gap_to(value) == -unit * weights.top
+  prove latest.gap_to(value).abs() == weights.bottom and other.gap_to(value).abs() == weights.top
+
+  // A tie goes to the latest, which is the simpler.
+  prove if largest > 0 { other.top >= latest.top and other.bottom >= latest.bottom }
+  prove if largest == 0 and latest.bottom > 0 { weights.top > weights.bottom }
+  prove best.bottom > 0 and not beats(latest, best, value) and not beats(other, best, value)
+  prove every rival: Pair {
+    if limits.allow(rival) { not beats(rival, best, value) }
+  } by {
+    neighbors_decide(limits, latest, other, weights, rival)
+    if latest.bottom > 0 and not beats(rival, latest, value) {
+      beaten_in_turn(best, latest, rival, value)
+    } else {
+      beaten_in_turn(best, other, rival, value)
+    }
+  }
+}

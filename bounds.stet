@@ -1,7 +1,7 @@
 // Where a number's true value lies.
 part proofs/bounds
 
-import ./core/closest { Limits, closest, closest_between }
+import ./core/closest { Limits, best_for_same_value, best_is_reduced, closest, closest_between }
 import ./core/convergents { Convergents }
 import ./core/pair { Pair, order_is_transitive }
 import ./core/point { Point }
@@ -42,10 +42,37 @@ pub fn Bounds.contains(self, value: Ratio) -> Bool {
   }
 }
 
+// The low end is below the high one.
+internal spec fn Bounds.are_in_order(self) -> Bool {
+  if self is :between(low, high) { low.value().gap_to(high.value()) > 0 } else { true }
+}
+
+// There are no bounds, or two values within them have different best ratios.
+internal spec fn Bounds.leave_open(self, limits: Limits) -> Bool {
+  self is :unbounded or any a: Pair, b: Pair { @holds(a) and @holds(b) and limits.tell_apart(a, b) }
+}
+
 // Returns the ratio within the limits that's closest to the true value, if the bounds settle it.
 internal fn Bounds.best_ratio(self, limits: Limits) -> Ratio? {
+  claim if result is none and @are_in_order() { @leave_open(limits) }
+  claim if result is some(best) {
+    limits.allow(best.value()) and every value: Pair {
+      if @holds(value) { limits.have_best(best.value(), value) }
+    }
+  }
+
   best = match self {
-    :exactly(value) => closest(value.point(), limits)
+    :exactly(exact) => {
+      point = closest(exact.point(), limits)
+      proof best_is_reduced(limits, point.value(), exact.value())
+      prove every value: Pair {
+        if @holds(value) { limits.have_best(point.value(), value) }
+      } by {
+        best_for_same_value(limits, point.value(), exact.value(), value)
+      }
+
+      point
+    }
     :between(low, high) => try closest_between(low.point(), high.point(), limits)
     :unbounded => return none
   }

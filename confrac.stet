@@ -227,6 +227,18 @@ pub fn Number.expand(self) -> Expansion {
   Expansion.new(@node)
 }
 
+spec fn Number.is_within(self, bounds: Bounds, depth: Int) -> Bool {
+  every value: Pair {
+    if @may_be(value, depth) { bounds.holds(value) }
+  }
+}
+
+spec fn Number.has_best(self, ratio: Pair, limits: Limits, depth: Int) -> Bool {
+  every value: Pair {
+    if @may_be(value, depth) { limits.have_best(ratio, value) }
+  }
+}
+
 // Returns the ratio that's closest to this number, of all those within the limits. That isn't
 // always one that a step gives. A tie goes to the smaller denominator, and then to the one nearer
 // zero. `max_numerator` ignores the sign, and `work_limit` is for each term, as in a step.
@@ -236,11 +248,44 @@ pub fn Number.best_ratio(
   max_numerator: Limit? = none,
   work_limit: Size = default_work_limit,
 ) -> Ratio fails DivisionByZero | Unsettled {
+  spec within = Limits { top: max_numerator, bottom: max_denominator }
+  claim if succeeds {
+    within.allow(result.value()) and any depth: Size { @has_best(result.value(), within, depth) }
+  }
+
+  claim if fails Unsettled(failure) {
+    any depth: Size { @is_within(failure.bounds, depth) }
+  }
+
+  claim if fails Unsettled(failure) and failure.bounds.are_in_order() {
+    failure.bounds.leave_open(within)
+  }
+
+  claim if fails DivisionByZero(_) {
+    any depth: Size {
+      every value: Pair { not @may_be(value, depth) }
+    }
+  }
+
+  claim before Expansion.step(_, limit) { limit == work_limit }
+
   limits = Limits { top: max_numerator, bottom: max_denominator }
-  var step = @expand().step(work_limit)
+  var rest = @expand()
   loop {
-    if step.bounds.best_ratio(limits) is some(best) { return best }
+    invariant every value: Pair, depth: Size {
+      if @may_be(value, depth) and depth >= rest.terms_read {
+        any tail: Pair { rest.may_be(value, tail, depth) }
+      }
+    }
+
+    step = rest.step(work_limit)
+    prove @is_within(step.bounds, step.rest.terms_read)
+    if step.bounds.best_ratio(limits) is some(best) {
+      prove @has_best(best.value(), limits, step.rest.terms_read)
+      return best
+    }
+
     if step.outcome is :unsettled { fail Unsettled { bounds: step.bounds } }
-    step = step.rest.step(work_limit)
+    rest = step.rest
   }
 }

@@ -29,6 +29,12 @@ internal spec fn Expansion.may_be(self, value: Pair, tail: Pair, depth: Int) -> 
     and @given.can_lead_to(tail)
 }
 
+internal spec fn Expansion.has_no_value(self, least_depth: Int) -> Bool {
+  every value: Pair, tail: Pair, depth: Size {
+    depth < least_depth or not @may_be(value, tail, depth)
+  }
+}
+
 // The terms so far and then this tail make this value.
 internal spec fn Expansion.value_with(self, tail: Pair) -> Pair { @given.value_with(tail) }
 
@@ -82,11 +88,18 @@ pub fn Expansion.step(self, work_limit: Size = default_work_limit) -> Step fails
     result.rest.terms_read == @terms_read + work_limit
   }
 
-  claim every value: Pair, tail: Pair, depth: Size {
-    if @may_be(value, tail, depth) and depth >= @terms_read + work_limit {
-      succeeds
-        and result.rest.follows(result.outcome, value, tail, depth)
-        and result.bounds.holds(value)
+  claim if succeeds {
+    every value: Pair, tail: Pair, depth: Size {
+      if @may_be(value, tail, depth) and depth >= result.rest.terms_read {
+        result.rest.follows(result.outcome, value, tail, depth) and result.bounds.holds(value)
+      }
+    }
+  }
+
+  // It only fails if the terms that it read leave no value.
+  claim if fails {
+    any read: Size {
+      @terms_read <= read <= @terms_read + work_limit and @has_no_value(read)
     }
   }
 
@@ -142,8 +155,9 @@ fn Expansion.advance(edit self, work_limit: Size) -> Outcome fails DivisionByZer
   claim old @terms_read <= @terms_read <= old @terms_read + work_limit
   claim if succeeds { @has_given(result, old self) }
   claim if succeeds and result is :unsettled { @terms_read == old @terms_read + work_limit }
+  claim if fails { (old self).has_no_value(@terms_read) }
   claim every value: Pair, tail: Pair, depth: Size {
-    if (old self).may_be(value, tail, depth) and depth >= old @terms_read + work_limit {
+    if (old self).may_be(value, tail, depth) and depth >= @terms_read {
       succeeds and @follows(result, value, tail, depth)
     }
   }
@@ -153,7 +167,7 @@ fn Expansion.advance(edit self, work_limit: Size) -> Outcome fails DivisionByZer
     invariant @terms_read + work_left == old @terms_read + work_limit and work_left <= work_limit
     invariant @given == old @given
     invariant every value: Pair, tail: Pair, depth: Size {
-      if (old self).may_be(value, tail, depth) and depth >= old @terms_read + work_limit {
+      if (old self).may_be(value, tail, depth) and depth >= @terms_read {
         @may_be(value, tail, depth)
       }
     }

@@ -29,6 +29,11 @@ pub spec fn Limits.have_best(self, ratio: Pair, value: Pair) -> Bool {
   }
 }
 
+// The best ratio for one value isn't the best for the other.
+pub spec fn Limits.tell_apart(self, a: Pair, b: Pair) -> Bool {
+  any ratio: Pair { @have_best(ratio, a) and not @have_best(ratio, b) }
+}
+
 pub fn closest(value: Point, limits: Limits) -> Point {
   proved require value.value().bottom > 0
   claim limits.have_best(result.value(), value.value())
@@ -42,16 +47,71 @@ pub fn closest(value: Point, limits: Limits) -> Point {
 // Returns the fraction that's closest to every value between the ends, or none if they don't share
 // one. The ends are left out, so another fraction may tie with it there.
 pub fn closest_between(low: Point, high: Point, limits: Limits) -> Point? {
-  proved require low.value().bottom > 0 and high.value().bottom > 0
+  spec from = low.value()
+  spec to = high.value()
+  proved require from.bottom > 0 and to.bottom > 0
+  claim if result is some(best) {
+    limits.allow(best.value()) and best.value().is_in_lowest_terms() and every value: Pair {
+      if value.is_between(from, to) { limits.have_best(best.value(), value) }
+    }
+  }
 
-  best = closest(low.mediant(high), limits)
-  if is_beaten(best, low, limits) or is_beaten(best, high, limits) { none } else { best }
+  claim if result is none and from.gap_to(to) > 0 {
+    any a: Pair, b: Pair {
+      a.is_between(from, to) and b.is_between(from, to) and limits.tell_apart(a, b)
+    }
+  }
+
+  inside = low.mediant(high)
+  best = closest(inside, limits)
+  proof best_is_reduced(limits, best.value(), inside.value())
+  if is_beaten(best, low, limits) or is_beaten(best, high, limits) {
+    prove every rival: Pair {
+      if from.gap_to(to) > 0
+          and limits.allow(rival)
+          and (rival.is_closer(best.value(), from) or rival.is_closer(best.value(), to)) {
+        any a: Pair, b: Pair {
+          a.is_between(from, to) and b.is_between(from, to) and limits.tell_apart(a, b)
+        }
+      }
+    } by {
+      beaten_inside(limits, best.value(), rival, from, inside.value(), to)
+    }
+
+    return none
+  }
+
+  prove every value: Pair, rival: Pair {
+    if value.is_between(from, to) and limits.allow(rival) { not beats(rival, best.value(), value) }
+  } by {
+    prove not beats(rival, best.value(), inside.value())
+    unbeaten_inside(best.value(), rival, from, value, to, inside.value())
+  }
+
+  best
 }
 
 fn is_beaten(candidate: Point, value: Point, limits: Limits) -> Bool {
-  proved require value.value().bottom > 0
+  proved require value.value().bottom > 0 and candidate.value().bottom > 0
+  claim result == any rival: Pair {
+    limits.allow(rival) and rival.is_closer(candidate.value(), value.value())
+  }
 
-  is_closer(closest(value, limits), candidate, value)
+  best = closest(value, limits)
+  prove every rival: Pair {
+    if limits.allow(rival) and rival.is_closer(candidate.value(), value.value()) {
+      best.value().is_closer(candidate.value(), value.value())
+    }
+  } by {
+    prove not beats(rival, best.value(), value.value())
+    order_is_transitive(
+      distance(best.value(), value.value()),
+      distance(rival, value.value()),
+      distance(candidate.value(), value.value()),
+    )
+  }
+
+  is_closer(best, candidate, value)
 }
 
 fn closest_to_size(size: Point, limits: Limits) -> Point {

@@ -156,3 +156,127 @@ proof fn last_term_decides(
     }
   }
 }
+
+pub proof fn best_is_reduced(limits: Limits, best: Pair, value: Pair) {
+  require limits.have_best(best, value)
+  claim best.is_in_lowest_terms()
+
+  prove every same: Pair {
+    if same.bottom > 0 and best.gap_to(same) == 0 { same.bottom >= best.bottom }
+  } by {
+    same_distance(best, same, value)
+    prove same.top.abs() * best.bottom == best.top.abs() * same.bottom
+    prove if same.bottom < best.bottom { same.top.abs() <= best.top.abs() }
+    prove if same.bottom < best.bottom { limits.allow(same) and beats(same, best, value) }
+  }
+}
+
+proof fn same_distance(a: Pair, b: Pair, value: Pair) {
+  require a.bottom > 0, b.bottom > 0, a.gap_to(b) == 0
+  claim not a.is_closer(b, value) and not b.is_closer(a, value)
+
+  prove a.gap_to(value) * b.bottom - b.gap_to(value) * a.bottom == value.bottom * a.gap_to(b)
+}
+
+spec fn halfway(a: Pair, b: Pair) -> Pair {
+  Pair { top: a.top * b.bottom + b.top * a.bottom, bottom: 2 * a.bottom * b.bottom }
+}
+
+// Which of two fractions is closer depends only on which side of halfway the value is.
+proof fn halfway_decides(a: Pair, b: Pair, value: Pair) {
+  require a.bottom > 0, b.bottom > 0, value.bottom > 0
+
+  spec side = a.gap_to(b).sign() * halfway(a, b).gap_to(value).sign()
+  claim halfway(a, b).bottom > 0
+  claim a.is_closer(b, value) == (side < 0) and b.is_closer(a, value) == (side > 0)
+
+  (from_a, from_b) = (a.gap_to(value) * b.bottom, b.gap_to(value) * a.bottom)
+  prove from_a - from_b == value.bottom * a.gap_to(b)
+  prove (from_a - from_b).sign() == a.gap_to(b).sign()
+  prove from_a + from_b == halfway(a, b).gap_to(value)
+  prove a.gap_to(value).abs() * b.bottom == from_a.abs()
+  prove b.gap_to(value).abs() * a.bottom == from_b.abs()
+}
+
+// A point that's outside the ends, or at one, is on the same side of everything between them.
+proof fn same_side(point: Pair, low: Pair, value: Pair, high: Pair) {
+  require point.bottom > 0, low.bottom > 0, high.bottom > 0, value.is_between(low, high)
+  claim if point.gap_to(low) >= 0 { point.gap_to(value) > 0 }
+  claim if point.gap_to(high) <= 0 { point.gap_to(value) < 0 }
+
+  if point.gap_to(low) >= 0 { order_is_transitive(point, low, value) }
+  if point.gap_to(high) <= 0 { order_is_transitive(value, high, point) }
+}
+
+proof fn unbeaten_inside(best: Pair, rival: Pair, low: Pair, value: Pair, high: Pair, known: Pair) {
+  require best.bottom > 0, rival.bottom > 0, low.bottom > 0, high.bottom > 0
+  require value.is_between(low, high), not beats(rival, best, known)
+  require not rival.is_closer(best, low), not rival.is_closer(best, high)
+  claim not beats(rival, best, value)
+
+  if rival.gap_to(best) == 0 {
+    same_distance(rival, best, known)
+    same_distance(rival, best, value)
+  } else {
+    halfway_decides(rival, best, low)
+    halfway_decides(rival, best, value)
+    halfway_decides(rival, best, high)
+    same_side(halfway(rival, best), low, value, high)
+  }
+}
+
+// A rival that's closer at an end is also closer just inside it.
+proof fn beaten_inside(
+  limits: Limits,
+  best: Pair,
+  rival: Pair,
+  low: Pair,
+  known: Pair,
+  high: Pair,
+) {
+  require low.bottom > 0, high.bottom > 0, known.is_between(low, high)
+  require limits.have_best(best, known), limits.allow(rival)
+  require rival.is_closer(best, low) or rival.is_closer(best, high)
+  claim any value: Pair {
+    value.is_between(low, high) and limits.tell_apart(known, value)
+  }
+
+  end = if rival.is_closer(best, low) { low } else { high }
+  half = halfway(rival, best)
+  value = Pair { top: end.top + half.top, bottom: end.bottom + half.bottom }
+  prove not beats(rival, best, known)
+  halfway_decides(rival, best, end)
+  halfway_decides(rival, best, known)
+  halfway_decides(rival, best, value)
+  prove half.gap_to(value) == half.gap_to(end) and end.gap_to(value) == end.gap_to(half)
+  same_side(half, low, known, high)
+  if end == low {
+    prove low.gap_to(half) > 0 and half.gap_to(known) >= 0
+    order_is_transitive(value, half, known)
+    order_is_transitive(value, known, high)
+  } else {
+    prove half.gap_to(high) > 0 and known.gap_to(half) >= 0
+    order_is_transitive(known, half, value)
+    order_is_transitive(low, known, value)
+  }
+
+  prove value.is_between(low, high) and beats(rival, best, value)
+  prove limits.tell_apart(known, value)
+}
+
+pub proof fn best_for_same_value(limits: Limits, best: Pair, value: Pair, same: Pair) {
+  require limits.have_best(best, value), value.bottom > 0, same.bottom > 0, value.gap_to(same) == 0
+  claim limits.have_best(best, same)
+
+  prove every rival: Pair {
+    if limits.allow(rival) { not beats(rival, best, same) }
+  } by {
+    half = halfway(rival, best)
+    prove not beats(rival, best, value)
+    halfway_decides(rival, best, value)
+    halfway_decides(rival, best, same)
+    prove value.bottom * half.gap_to(same)
+      == same.bottom * half.gap_to(value) + half.bottom * value.gap_to(same)
+    prove half.gap_to(same).sign() == half.gap_to(value).sign()
+  }
+}

@@ -82,6 +82,10 @@ internal fn Bounds.best_ratio(self, limits: Limits) -> Ratio? {
 
 // Returns the bounds of a number that begins with the given terms, and has a tail in this range.
 internal fn Bounds.of(given: Convergents, tail: Range) -> Bounds {
+  claim if tail.has_ended() and tail.is_valid() and given.latest.is_finite() {
+    result is :exactly(_)
+  }
+
   claim every value: Pair {
     if tail.holds(value) { result.holds(given.value_with(value)) }
   }

@@ -46,12 +46,16 @@ pub type Number { node: Node }
 // Inputs that agree with the first `depth` terms of each of this number's can give it this value.
 internal spec fn Number.may_be(self, value: Pair, depth: Int) -> Bool { @node.may_be(value, depth) }
 
+// It's made only of fractions and finite lists.
+internal spec fn Number.is_finite(self) -> Bool { @node.is_finite() }
+
 spec fn Number.is_result_of(self, left: Number, operator: Operator, right: Number) -> Bool {
-  every x: Pair, y: Pair, depth: Size {
-    if left.may_be(x, depth) and right.may_be(y, depth) and operator.apply(x, y).bottom != 0 {
-      @may_be(operator.apply(x, y).upright(), depth)
+  (@is_finite() or not left.is_finite() or not right.is_finite())
+    and every x: Pair, y: Pair, depth: Size {
+      if left.may_be(x, depth) and right.may_be(y, depth) and operator.apply(x, y).bottom != 0 {
+        @may_be(operator.apply(x, y).upright(), depth)
+      }
     }
-  }
 }
 
 // The number has this value, however many terms are read.
@@ -87,7 +91,7 @@ spec fn Number.may_be_any_between(self, low: Pair, high: Pair, depth: Int) -> Bo
 }
 
 pub fn Number.whole(value: Int) -> Number {
-  claim result.is_exactly(Pair { top: value, bottom: 1 })
+  claim result.is_finite() and result.is_exactly(Pair { top: value, bottom: 1 })
 
   Number.from_ratio(Ratio.whole(value))
 }
@@ -95,13 +99,14 @@ pub fn Number.whole(value: Int) -> Number {
 pub fn Number.ratio(numerator: Int, denominator: Int) -> Number fails DivisionByZero {
   claim succeeds == (denominator != 0)
   claim if succeeds {
-    result.is_exactly(Pair { top: numerator, bottom: denominator }.upright())
+    result.is_finite() and result.is_exactly(Pair { top: numerator, bottom: denominator }.upright())
   }
 
   Number.from_ratio(Ratio(numerator, denominator))
 }
 
 pub fn Number.from_ratio(value: Ratio) -> Number {
+  claim result.is_finite()
   claim every same: Pair {
     if same.bottom > 0 and value.value().gap_to(same) == 0 { result.is_exactly(same) }
   }
@@ -113,7 +118,9 @@ pub fn Number.from_ratio(value: Ratio) -> Number {
 // term is the whole part, and all the others have to be at least 1.
 pub fn Number.finite(terms: [Int]) -> Number fails InvalidTerms {
   claim succeeds == (terms.size > 0 and are_positive_after_first(terms))
-  claim if succeeds { result.is_exactly(Pair.of_terms(terms)) }
+  claim if succeeds {
+    result.is_finite() and result.is_exactly(Pair.of_terms(terms))
+  }
 
   Number.from_source(Source.of_pattern(Pattern.finite(terms)))
 }
@@ -135,7 +142,11 @@ pub fn Number.patterned(start: [Int], cycle: [Progression]) -> Number fails Inva
   Number.from_source(Source.of_pattern(Pattern.endless(start, cycle)))
 }
 
-fn Number.from_source(take source: Source) -> Number { Number { node: Node.reading(source) } }
+fn Number.from_source(take source: Source) -> Number {
+  proved require source.has_more()
+
+  Number { node: Node.reading(source) }
+}
 
 // An endless number with any other pattern. Its terms are `whole`, `term_at(1)`, `term_at(2)` and
 // so on, and each is asked for only when it's needed.
@@ -218,7 +229,7 @@ fn Number.combine(take self, operator: Operator, take other: Number) -> Number {
 
 // Returns an expansion that's ready to give this number's first term.
 pub fn Number.expand(self) -> Expansion {
-  claim result.terms_read == 0
+  claim result.terms_read == 0 and result.is_finite() == @is_finite()
   claim every tail: Pair { result.value_with(tail) == tail }
   claim every value: Pair, depth: Size {
     if @may_be(value, depth) { result.may_be(value, value, depth) }

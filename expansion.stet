@@ -35,6 +35,22 @@ internal spec fn Expansion.has_no_value(self, least_depth: Int) -> Bool {
   }
 }
 
+internal spec fn Expansion.is_finite(self) -> Bool { @tail.is_finite() }
+
+// How many terms its finite inputs have left.
+internal spec fn Expansion.unread(self) -> Int { @tail.unread() }
+
+internal spec fn Expansion.weight(self) -> Int { @tail.range.weight() }
+
+// Each term that's read is one fewer to read, and a term that's given with no read lowers the
+// weight.
+internal spec fn Expansion.has_progressed(self, outcome: Outcome, earlier: Expansion) -> Bool {
+  reads = @terms_read - earlier.terms_read
+  @is_finite()
+    and @unread() + reads <= earlier.unread()
+    and (reads > 0 or outcome is not :term(_) or @weight() < earlier.weight())
+}
+
 // The terms so far and then this tail make this value.
 internal spec fn Expansion.value_with(self, tail: Pair) -> Pair { @given.value_with(tail) }
 
@@ -68,6 +84,7 @@ internal spec fn Expansion.follows(
 }
 
 internal fn Expansion.new(take number: Node) -> Expansion {
+  claim result.is_finite() == (old number).is_finite()
   claim result.terms_read == 0
   claim every tail: Pair { result.value_with(tail) == tail }
   claim every value: Pair, depth: Size {
@@ -94,6 +111,11 @@ pub fn Expansion.step(self, work_limit: Size = default_work_limit) -> Step fails
         result.rest.follows(result.outcome, value, tail, depth) and result.bounds.holds(value)
       }
     }
+  }
+
+  claim if succeeds and @is_finite() { result.rest.has_progressed(result.outcome, self) }
+  claim if succeeds and result.outcome is :finished and result.ratio is not none {
+    result.bounds is :exactly(_)
   }
 
   // It only fails if the terms that it read leave no value.
@@ -144,6 +166,7 @@ pub fn Expansion.step(self, work_limit: Size = default_work_limit) -> Step fails
 }
 
 fn Expansion.bounds(self) -> Bounds {
+  claim if @tail.range.has_ended() and @ratio().bottom != 0 { result is :exactly(_) }
   claim every value: Pair, tail: Pair, depth: Size {
     if @may_be(value, tail, depth) { result.holds(value) }
   }
@@ -154,6 +177,8 @@ fn Expansion.bounds(self) -> Bounds {
 fn Expansion.advance(edit self, work_limit: Size) -> Outcome fails DivisionByZero {
   claim old @terms_read <= @terms_read <= old @terms_read + work_limit
   claim if succeeds { @has_given(result, old self) }
+  claim if succeeds and result is :finished { @tail.range.has_ended() }
+  claim if succeeds and (old self).is_finite() { @has_progressed(result, old self) }
   claim if succeeds and result is :unsettled { @terms_read == old @terms_read + work_limit }
   claim if fails { (old self).has_no_value(@terms_read) }
   claim every value: Pair, tail: Pair, depth: Size {
@@ -166,6 +191,8 @@ fn Expansion.advance(edit self, work_limit: Size) -> Outcome fails DivisionByZer
   loop {
     invariant @terms_read + work_left == old @terms_read + work_limit and work_left <= work_limit
     invariant @given == old @given
+    invariant @terms_read > old @terms_read or @weight() == (old self).weight()
+    invariant if (old self).is_finite() { @has_progressed(:unsettled, old self) }
     invariant every value: Pair, tail: Pair, depth: Size {
       if (old self).may_be(value, tail, depth) and depth >= @terms_read {
         @may_be(value, tail, depth)
@@ -184,7 +211,13 @@ fn Expansion.advance(edit self, work_limit: Size) -> Outcome fails DivisionByZer
 fn Expansion.take_term(edit self) -> Integer? {
   claim @terms_read == old @terms_read
   claim @has_given(if result is some(term) { :term(term) } else { :unsettled }, old self)
-  claim if result is none { @tail.range.certain_term() is none }
+  claim @is_finite() == (old self).is_finite() and @unread() == (old self).unread()
+  claim if result is none {
+    @tail.range.certain_term() is none and @tail.range == old @tail.range
+  } else {
+    @weight() < (old self).weight()
+  }
+
   claim every value: Pair, tail: Pair, depth: Size {
     if (old self).may_be(value, tail, depth) {
       not @tail.is_waiting()
@@ -204,7 +237,8 @@ fn Expansion.take_term(edit self) -> Integer? {
 
 fn Expansion.read(edit self) {
   // No input term is read once the next output term is certain.
-  proved require @tail.range.certain_term() is none
+  proved require @tail.range.certain_term() is none and not @tail.range.is_final()
+  claim if (old self).is_finite() { @is_finite() and @unread() < (old self).unread() }
   claim @terms_read == old @terms_read + 1 and @given == old @given
   claim every value: Pair, tail: Pair, depth: Size {
     if (old self).may_be(value, tail, depth)

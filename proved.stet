@@ -1,6 +1,6 @@
 // The package's main promise, stated for any number of steps. This file is only here for its proof.
 import big { Integer }
-import ./confrac { Bounds, DivisionByZero, Number, Ratio }
+import ./confrac { Bounds, DivisionByZero, Number, Ratio, Step }
 import ./core/pair { Pair, one_more_term }
 
 // The ratio and the bounds are those of the last step.
@@ -75,4 +75,34 @@ pub fn take_steps(number: Number, work_limits: [Size]) -> Answer fails DivisionB
   }
 
   Answer { terms, ratio, bounds }
+}
+
+// Steps until there are no more terms. For finite inputs that always comes, with the exact answer.
+pub fn finish(number: Number, work_limit: Size) -> Step fails DivisionByZero {
+  proved require number.is_finite() and work_limit >= 1
+  claim terminates
+  claim every value: Pair {
+    if number.is_exactly(value) {
+      succeeds
+        and result.ratio is some(ratio)
+        and ratio.value().gap_to(value) == 0
+        and result.bounds is :exactly(_)
+        and result.bounds.holds(value)
+    }
+  }
+
+  var rest = number.expand()
+  loop {
+    decreases (rest.unread(), rest.weight())
+    invariant rest.is_finite()
+    invariant every value: Pair, depth: Size {
+      if number.is_exactly(value) and depth >= rest.terms_read {
+        any tail: Pair { rest.may_be(value, tail, depth) }
+      }
+    }
+
+    step = rest.step(work_limit)
+    if step.outcome is :finished { return step }
+    rest = step.rest
+  }
 }

@@ -9,7 +9,11 @@ import ./range { Mark, Range }
 pub type Side = left | right
 
 // The form's value at each pair of marks, with a row for each of the left operand's.
-pub type Corners { points: List<Point>, rows: Size, columns: Size }
+pub type Corners {
+  pub readonly points: List<Point>,
+  pub readonly rows: Size,
+  pub readonly columns: Size,
+}
 
 // Some corner is above the probe. To ask if one is below it, flip the probe.
 pub spec fn Corners.reach_above(self, probe: Pair) -> Bool {
@@ -30,6 +34,15 @@ pub spec fn Corners.surround(self, value: Pair) -> Bool {
 // Returns none unless both ranges are known.
 pub fn Corners.of(form: Form, left: Range, right: Range) -> Corners? {
   claim (result is not none) == (left.is_known() and right.is_known())
+  claim if result is some(corners) {
+    (corners.rows > 1) == (left is :between(_, _))
+      and (corners.columns > 1) == (right is :between(_, _))
+  }
+
+  claim if result is some(corners) and left is :exactly(_) and right is :exactly(_) {
+    corners.points.size == 1
+  }
+
   claim if result is some(corners) {
     every x: Pair, y: Pair {
       if left.holds(x) and right.holds(y) { corners.surround(form.value_at(x, y)) }
@@ -61,6 +74,7 @@ pub fn Corners.of(form: Form, left: Range, right: Range) -> Corners? {
 }
 
 fn values_at(form: Form, xs: [Point], ys: [Point]) -> List<Point> {
+  claim if xs.size == 1 { result.size == ys.size }
   claim every value in result {
     any x in xs {
       any y in ys { value.value() == form.value_at(x.value(), y.value()) }
@@ -79,6 +93,8 @@ fn values_at(form: Form, xs: [Point], ys: [Point]) -> List<Point> {
 // Returns the range of the form's values. Unless its bottom passes through zero, a form only rises
 // or only falls as one operand grows, so its extremes are at the corners.
 pub fn Corners.range(self) -> Range {
+  claim if result.is_known() { result.is_valid() }
+  claim if @points.size == 1 { result.is_final() }
   claim every value: Pair {
     if @surround(value) { result.describes(value) }
   }
@@ -119,7 +135,7 @@ fn Corners.flipped(self) -> Corners {
 fn Corners.span(self, finite: Size) -> Range {
   proved require finite < @points.size and @points[finite].value().bottom > 0
   proved require every corner in @points { corner.value().bottom >= 0 }
-  claim result.is_known()
+  claim result.is_valid() and (@points.size > 1 or result is :exactly(_))
   claim every value: Pair {
     if @surround(value) { value.bottom > 0 and result.holds(value) }
   }
@@ -162,6 +178,10 @@ fn Corners.span(self, finite: Size) -> Range {
 // Returns the operand that leaves the result less certain. It's never one that's known exactly,
 // unless both are.
 pub fn Corners.wider_side(self) -> Side {
+  claim if @rows > 1 or @columns > 1 {
+    if result is :left { @rows > 1 } else { @columns > 1 }
+  }
+
   // An exact operand has the fewest marks, and one that could be anywhere has the most.
   if @rows != 2 or @columns != 2 {
     return if @rows >= @columns { :left } else { :right }

@@ -11,11 +11,52 @@ import ./source { Source }
 
 // The range always takes in everything that has been read.
 pub type Node { pub readonly range: Range, feed: Feed }
+  claim @is_ready()
 
 // Where a node learns more from. An operation that's exact or undefined needs nothing.
 type Feed = nothing | source(Source) | operation(Operation)
 
 type Operation { form: Form, left: Node, right: Node, to_read: Side }
+
+// There's an input term to read, unless the range is final.
+spec fn Node.is_ready(self) -> Bool {
+  match @feed {
+    :nothing => @range is :undefined or (@range is :exactly(_) and @range.is_valid())
+    :source(source) => source.has_more() and @range is :between(_, _) and @range.is_valid()
+    :operation(operation) => operation.can_read()
+      and (@range is :doubtful or (@range is :between(_, _) and @range.is_valid()))
+  }
+}
+
+spec fn Operation.can_read(self) -> Bool {
+  if @to_read is :left { not @left.range.is_final() } else { not @right.range.is_final() }
+}
+
+// No endless input is left.
+pub spec fn Node.is_finite(self) -> Bool {
+  match @feed {
+    :nothing => true
+    :source(source) => source.is_finite()
+    :operation(operation) => operation.left.is_finite() and operation.right.is_finite()
+  }
+}
+
+// How many terms the finite inputs have left.
+pub spec fn Node.unread(self) -> Int {
+  claim result >= 0
+
+  match @feed {
+    :nothing => 0
+    :source(source) => max(source.unread(), 0)
+    :operation(operation) => operation.left.unread() + operation.right.unread()
+  }
+}
+
+spec fn Operation.is_finite(self) -> Bool { @left.is_finite() and @right.is_finite() }
+
+spec fn Operation.unread(self) -> Int { @left.unread() + @right.unread() }
+
+spec fn Operation.weight(self) -> Int { @left.range.weight() + @right.range.weight() }
 
 // The node's tail has this value, for some inputs that agree with the next `depth` terms of each
 // source. These values close in on the true one as the depth grows, so a claim about all of them
@@ -62,6 +103,8 @@ spec fn Operation.may_be(self, value: Pair, depth: Int) -> Bool {
 }
 
 pub fn Node.exact(take value: Point) -> Node {
+  proved require value.value().bottom > 0
+  claim result.is_finite()
   claim every same: Pair, depth: Int {
     result.may_be(same, depth) == Range.exactly(old value).holds(same)
   }
@@ -70,6 +113,8 @@ pub fn Node.exact(take value: Point) -> Node {
 }
 
 pub fn Node.reading(take source: Source) -> Node {
+  proved require source.has_more()
+  claim result.is_finite() == (old source).is_finite()
   claim every value: Pair, depth: Int {
     result.may_be(value, depth) == (value.bottom > 0 and (old source).may_be(value, depth))
   }
@@ -79,6 +124,7 @@ pub fn Node.reading(take source: Source) -> Node {
 
 // Neither operand may have given a term yet.
 pub fn Node.combine(take left: Node, operator: Operator, take right: Node) -> Node {
+  claim if (old left).is_finite() and (old right).is_finite() { result.is_finite() }
   claim every x: Pair, y: Pair, depth: Int {
     if (old left).may_be(x, depth) and (old right).may_be(y, depth) {
       result.range.describes(operator.apply(x, y))
@@ -104,7 +150,13 @@ pub fn Node.combine(take left: Node, operator: Operator, take right: Node) -> No
 // Returns the next term if it's certain, and moves on to the tail after it. It reads nothing.
 pub fn Node.take_term(edit self) -> Integer? {
   claim result == (old @range).certain_term()
-  claim if result is none { identical(self, old self) }
+  claim if result is none {
+    identical(self, old self)
+  } else {
+    @range.weight() < (old @range).weight()
+  }
+
+  claim @is_finite() == (old self).is_finite() and @unread() == (old self).unread()
   claim every value: Pair, depth: Int {
     if (old self).may_be(value, depth) {
       not @is_waiting()
@@ -129,6 +181,8 @@ pub fn Node.take_term(edit self) -> Integer? {
 
 // Reads exactly one input term. Any certain terms have to be taken first.
 pub fn Node.read(edit self) {
+  proved require not @range.is_final()
+  claim if (old self).is_finite() { @is_finite() and @unread() < (old self).unread() }
   claim every value: Pair, depth: Int {
     if depth > 0 and (old self).may_be(value, depth) and not (old self).is_waiting() {
       @may_be(value, depth - 1)
@@ -152,6 +206,8 @@ pub fn Node.read(edit self) {
 }
 
 fn Operation.read(edit self) {
+  proved require @can_read()
+  claim if (old self).is_finite() { @is_finite() and @unread() < (old self).unread() }
   claim every value: Pair, depth: Int {
     if depth > 0
         and (old self).may_be(value, depth)
@@ -186,6 +242,9 @@ fn Operation.read(edit self) {
 // It uses the operands' ranges as well as their terms. So an operand that's stuck on a term, as the
 // square of a square root is, doesn't hold up a result that doesn't depend on that term.
 fn Operation.catch_up(edit self) -> Range {
+  claim result.is_final() or @can_read()
+  claim if result.is_known() { result.is_valid() }
+  claim @is_finite() == (old self).is_finite() and @unread() == (old self).unread()
   claim every value: Pair, depth: Int {
     if (old self).may_be(value, depth) {
       @may_be(value, depth)
@@ -196,6 +255,8 @@ fn Operation.catch_up(edit self) -> Range {
   }
 
   loop {
+    decreases @weight()
+    invariant @is_finite() == (old self).is_finite() and @unread() == (old self).unread()
     invariant every value: Pair, depth: Int {
       if (old self).may_be(value, depth) { @may_be(value, depth) }
     }
@@ -216,6 +277,8 @@ fn Operation.catch_up(edit self) -> Range {
 
 // Moves one certain term from an operand into the form. Returns false if neither has one.
 fn Operation.take_operand_term(edit self) -> Bool {
+  claim if result { @weight() < (old self).weight() }
+  claim @is_finite() == (old self).is_finite() and @unread() == (old self).unread()
   claim every value: Pair, depth: Int {
     if (old self).may_be(value, depth) {
       @may_be(value, depth) and (result or not (@left.is_waiting() or @right.is_waiting()))

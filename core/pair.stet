@@ -157,3 +157,14 @@ pub proof fn neighbor_is_reduced(value: Pair, neighbor: Pair) {
     prove same.bottom == same.gap_to(neighbor).abs() * value.bottom
   }
 }
+
+// Taking a term that both ends agree on swaps them, and makes their bottoms smaller.
+pub proof fn ends_after(low: Pair, high: Pair, term: Int) {
+  require low.is_below(high), low.has_floor(term), high.top <= (term + 1) * high.bottom
+  claim high.after(term).is_below(low.after(term))
+  claim high.after(term).bottom + low.after(term).bottom < low.bottom + high.bottom
+
+  prove high.after(term).gap_to(low.after(term)) == low.gap_to(high)
+
+  order_passes_through(Pair { top: term, bottom: 1 }, low, high)
+}

@@ -1,6 +1,6 @@
 // What's known about a number's tail, which is the part after the terms that it has given.
 import big { Integer }
-import ./pair { Pair, floor_is_shared }
+import ./pair { Pair, ends_after, floor_is_shared }
 import ./point { Point }
 
 // No bottom here is negative. `between` leaves out both ends, and either can be infinite. Leaving
@@ -30,6 +30,18 @@ pub spec fn Range.describes(self, value: Pair) -> Bool {
 
 pub spec fn Range.is_known(self) -> Bool { self is :exactly(_) | :between(_, _) }
 
+// The range is known, and holds some value.
+pub spec fn Range.is_valid(self) -> Bool {
+  match self {
+    :doubtful | :undefined => false
+    :exactly(point) => point.value().is_upright()
+    :between(low, high) => low.value().is_below(high.value())
+  }
+}
+
+// This shrinks with each term that's taken, so a range has only so many to give.
+pub spec fn Range.weight(self) -> Int { max(@low().bottom + @high().bottom, 0) }
+
 pub spec fn Range.low(self) -> Pair {
   if self is :exactly(end) | :between(end, _) { end.value() } else { Pair { top: 0, bottom: 0 } }
 }
@@ -56,7 +68,7 @@ pub spec fn Range.mark(self, mark: Mark) -> Pair {
 
 // The range of an input that hasn't been read.
 pub fn Range.anywhere() -> Range {
-  claim result.is_anywhere()
+  claim result.is_anywhere() and result.is_valid()
   claim every value: Pair { result.holds(value) == (value.bottom > 0) }
 
   :between(Point.of(-1, 0), Point.infinity())
@@ -68,6 +80,10 @@ pub fn Range.certain_term(self) -> Integer? {
   claim if self is :exactly(point) and point.is_finite() { result is not none }
   claim if result is none and self is :between(low, high) and low.floor() is some(floor) {
     Pair { top: floor.value() + 1, bottom: 1 }.gap_to(high.value()) > 0
+  }
+
+  claim if result is some(term) and @is_valid() {
+    @low().has_floor(term.value()) and @high().top <= (term.value() + 1) * @high().bottom
   }
 
   claim if result is some(term) {
@@ -99,6 +115,10 @@ pub fn Range.certain_term(self) -> Integer? {
 // If the next term is certain, returns it, and becomes the range of the tail after it.
 pub fn Range.take_term(edit self) -> Integer? {
   claim if result is none { self == old self }
+  claim if result is not none and (old self).is_valid() {
+    @is_valid() and @weight() < (old self).weight()
+  }
+
   claim if result is some(term) {
     every value: Pair {
       if (old self).holds(value) {
@@ -115,7 +135,10 @@ pub fn Range.take_term(edit self) -> Integer? {
       tail = point.after(term)
       self = :exactly(if tail.is_finite() { tail } else { Point.infinity() })
     }
-    :between(low, high) => self = :between(high.after(term), low.after(term))
+    :between(low, high) => {
+      proof if @is_valid() { ends_after(low.value(), high.value(), term.value()) }
+      self = :between(high.after(term), low.after(term))
+    }
   }
 
   term
@@ -131,6 +154,10 @@ pub fn Range.is_final(self) -> Bool { self is :exactly(_) | :undefined }
 // ends, but the two infinities need a point between them.
 pub fn Range.marks(self) -> List<Point>? {
   claim (result is not none) == @is_known()
+  claim if result is some(points) {
+    points.size >= 1 and (points.size == 1) == (self is :exactly(_))
+  }
+
   claim if result is some(points) {
     every point in points {
       any mark: Mark { point.value() == @mark(mark) }

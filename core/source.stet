@@ -33,6 +33,19 @@ pub spec fn Source.may_be(self, value: Pair, depth: Int) -> Bool {
     }
 }
 
+pub spec fn Source.is_finite(self) -> Bool { self is :pattern(pattern, _) and pattern.is_finite() }
+
+// How many terms a finite input has left.
+pub spec fn Source.unread(self) -> Int {
+  if self is :pattern(pattern, position) and pattern.is_finite() {
+    pattern.listed().size - position
+  } else {
+    0
+  }
+}
+
+pub spec fn Source.has_more(self) -> Bool { not @is_finite() or @unread() > 0 }
+
 // The value has the term that the rule gives at this position.
 pub spec fn Rule.agrees_with(self, value: Pair, position: Size) -> Bool {
   value.has_term(position, if position == 0 { @whole } else { @term_at(position) })
@@ -40,6 +53,8 @@ pub spec fn Rule.agrees_with(self, value: Pair, position: Size) -> Bool {
 
 pub fn Source.of_pattern(take pattern: Pattern) -> Source {
   spec terms = (old pattern).listed()
+  claim result.is_finite() == (old pattern).is_finite()
+  claim if result.is_finite() { result.unread() == terms.size }
   claim if (old pattern).is_finite() and are_canonical(terms) {
     Pair.of_terms(terms).bottom > 0
       and every depth: Size { result.may_be(Pair.of_terms(terms), depth) }
@@ -80,6 +95,7 @@ pub fn Source.of_pattern(take pattern: Pattern) -> Source {
 }
 
 pub fn Source.of_rule(take rule: Rule) -> Source {
+  claim not result.is_finite()
   claim every value: Pair, depth: Size {
     if every at in 0..=depth { (old rule).agrees_with(value, at) } { result.may_be(value, depth) }
   }
@@ -96,6 +112,10 @@ pub fn Source.of_rule(take rule: Rule) -> Source {
 }
 
 pub fn Source.read(self) -> Reading {
+  claim result.rest.is_finite() == @is_finite()
+  claim result.is_last == (@is_finite() and @unread() == 1)
+  claim if @is_finite() { result.rest.unread() == @unread() - 1 }
+
   match self {
     :pattern(pattern, position) => Reading {
       term: pattern.term(position) else panic("nothing is read after the last term"),

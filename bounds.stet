@@ -54,6 +54,7 @@ internal spec fn Bounds.leave_open(self, limits: Limits) -> Bool {
 
 // Returns the ratio within the limits that's closest to the true value, if the bounds settle it.
 internal fn Bounds.best_ratio(self, limits: Limits) -> Ratio? {
+  claim if self is :unbounded { result is none }
   claim if result is none and @are_in_order() { @leave_open(limits) }
   claim if result is some(best) {
     limits.allow(best.value()) and every value: Pair {
@@ -82,6 +83,7 @@ internal fn Bounds.best_ratio(self, limits: Limits) -> Ratio? {
 
 // Returns the bounds of a number that begins with the given terms, and has a tail in this range.
 internal fn Bounds.of(given: Convergents, tail: Range) -> Bounds {
+  claim tail.is_known() or result is :unbounded
   claim if tail.has_ended() and tail.is_valid() and given.latest.is_finite() {
     result is :exactly(_)
   }

@@ -49,13 +49,28 @@ internal spec fn Number.may_be(self, value: Pair, depth: Int) -> Bool { @node.ma
 // It's made only of fractions and finite lists.
 internal spec fn Number.is_finite(self) -> Bool { @node.is_finite() }
 
+// Inputs that agree with the first `depth` terms of each of this number's can make a divisor zero.
+internal spec fn Number.may_divide_by_zero(self, depth: Int) -> Bool {
+  @node.may_divide_by_zero(depth)
+}
+
 spec fn Number.is_result_of(self, left: Number, operator: Operator, right: Number) -> Bool {
-  (@is_finite() or not left.is_finite() or not right.is_finite())
-    and every x: Pair, y: Pair, depth: Size {
-      if left.may_be(x, depth) and right.may_be(y, depth) and operator.apply(x, y).bottom != 0 {
-        @may_be(operator.apply(x, y).upright(), depth)
-      }
+  keeps_values = every x: Pair, y: Pair, depth: Size {
+    if left.may_be(x, depth) and right.may_be(y, depth) {
+      value = operator.apply(x, y)
+      if value.bottom == 0 { @may_divide_by_zero(depth) } else { @may_be(value.upright(), depth) }
     }
+  }
+
+  keeps_zero_divisors = every depth: Size {
+    if left.may_divide_by_zero(depth) or right.may_divide_by_zero(depth) {
+      @may_divide_by_zero(depth)
+    }
+  }
+
+  keeps_values
+    and keeps_zero_divisors
+    and (@is_finite() or not (left.is_finite() and right.is_finite()))
 }
 
 // The number has this value, however many terms are read.
@@ -235,6 +250,10 @@ pub fn Number.expand(self) -> Expansion {
     if @may_be(value, depth) { result.may_be(value, value, depth) }
   }
 
+  claim every depth: Size {
+    if @may_divide_by_zero(depth) { result.may_divide_by_zero(depth) }
+  }
+
   Expansion.new(@node)
 }
 
@@ -278,6 +297,10 @@ pub fn Number.best_ratio(
     }
   }
 
+  claim if succeeds {
+    any depth: Size { not @may_divide_by_zero(depth) }
+  }
+
   claim before Expansion.step(_, limit) { limit == work_limit }
 
   limits = Limits { top: max_numerator, bottom: max_denominator }
@@ -289,10 +312,15 @@ pub fn Number.best_ratio(
       }
     }
 
+    invariant every depth: Size {
+      if @may_divide_by_zero(depth) and depth >= rest.terms_read { rest.may_divide_by_zero(depth) }
+    }
+
     step = rest.step(work_limit)
     prove @is_within(step.bounds, step.rest.terms_read)
     if step.bounds.best_ratio(limits) is some(best) {
       prove @has_best(best.value(), limits, step.rest.terms_read)
+      prove not @may_divide_by_zero(step.rest.terms_read)
       return best
     }
 

@@ -51,6 +51,11 @@ internal spec fn Expansion.has_progressed(self, outcome: Outcome, earlier: Expan
     and (reads > 0 or outcome is not :term(_) or @weight() < earlier.weight())
 }
 
+// Inputs that agree with the first `depth` terms of each source can make a divisor zero.
+internal spec fn Expansion.may_divide_by_zero(self, depth: Int) -> Bool {
+  @tail.may_divide_by_zero(depth - @terms_read) and @ratio().bottom == 0
+}
+
 // The terms so far and then this tail make this value.
 internal spec fn Expansion.value_with(self, tail: Pair) -> Pair { @given.value_with(tail) }
 
@@ -91,6 +96,10 @@ internal fn Expansion.new(take number: Node) -> Expansion {
     if (old number).may_be(value, depth) { result.may_be(value, value, depth) }
   }
 
+  claim every depth: Size {
+    if (old number).may_divide_by_zero(depth) { result.may_divide_by_zero(depth) }
+  }
+
   Expansion { tail: number, given: Convergents.new(), terms_read: 0 }
 }
 
@@ -116,6 +125,18 @@ pub fn Expansion.step(self, work_limit: Size = default_work_limit) -> Step fails
   claim if succeeds and @is_finite() { result.rest.has_progressed(result.outcome, self) }
   claim if succeeds and result.outcome is :finished and result.ratio is not none {
     result.bounds is :exactly(_)
+  }
+
+  // A division by zero gives no term, no ratio and no bounds.
+  claim if succeeds {
+    every depth: Size {
+      if @may_divide_by_zero(depth) and depth >= result.rest.terms_read {
+        result.outcome is :unsettled
+          and result.ratio is none
+          and result.bounds is :unbounded
+          and result.rest.may_divide_by_zero(depth)
+      }
+    }
   }
 
   // It only fails if the terms that it read leave no value.
@@ -166,6 +187,7 @@ pub fn Expansion.step(self, work_limit: Size = default_work_limit) -> Step fails
 }
 
 fn Expansion.bounds(self) -> Bounds {
+  claim @tail.range.is_known() or result is :unbounded
   claim if @tail.range.has_ended() and @ratio().bottom != 0 { result is :exactly(_) }
   claim every value: Pair, tail: Pair, depth: Size {
     if @may_be(value, tail, depth) { result.holds(value) }
@@ -187,6 +209,12 @@ fn Expansion.advance(edit self, work_limit: Size) -> Outcome fails DivisionByZer
     }
   }
 
+  claim every depth: Size {
+    if succeeds and (old self).may_divide_by_zero(depth) and depth >= @terms_read {
+      result is :unsettled and @may_divide_by_zero(depth)
+    }
+  }
+
   var work_left = work_limit
   loop {
     invariant @terms_read + work_left == old @terms_read + work_limit and work_left <= work_limit
@@ -196,6 +224,12 @@ fn Expansion.advance(edit self, work_limit: Size) -> Outcome fails DivisionByZer
     invariant every value: Pair, tail: Pair, depth: Size {
       if (old self).may_be(value, tail, depth) and depth >= @terms_read {
         @may_be(value, tail, depth)
+      }
+    }
+
+    invariant every depth: Size {
+      if (old self).may_divide_by_zero(depth) and depth >= @terms_read {
+        @may_divide_by_zero(depth)
       }
     }
 
@@ -213,7 +247,7 @@ fn Expansion.take_term(edit self) -> Integer? {
   claim @has_given(if result is some(term) { :term(term) } else { :unsettled }, old self)
   claim @is_finite() == (old self).is_finite() and @unread() == (old self).unread()
   claim if result is none {
-    @tail.range.certain_term() is none and @tail.range == old @tail.range
+    @tail.range.certain_term() is none and identical(self, old self)
   } else {
     @weight() < (old self).weight()
   }
@@ -245,6 +279,12 @@ fn Expansion.read(edit self) {
         and not (old @tail).is_waiting()
         and depth > old @terms_read {
       @may_be(value, tail, depth)
+    }
+  }
+
+  claim every depth: Size {
+    if (old self).may_divide_by_zero(depth) and depth > old @terms_read {
+      @may_divide_by_zero(depth)
     }
   }
 

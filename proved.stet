@@ -43,6 +43,12 @@ pub fn take_steps(number: Number, work_limits: [Size]) -> Answer fails DivisionB
     }
   }
 
+  claim every depth: Size {
+    if succeeds and number.may_divide_by_zero(depth) and depth >= work_limits.sum() {
+      result.terms.is_empty() and result.ratio is none and result.bounds is :unbounded
+    }
+  }
+
   var rest = number.expand(), terms = List<Integer>(), bounds = Bounds.unbounded
   var ratio: Ratio? = none
   for at, work_limit in work_limits {
@@ -54,6 +60,15 @@ pub fn take_steps(number: Number, work_limits: [Size]) -> Answer fails DivisionB
           and begins_with(value, terms)
           and bounds.holds(value)
           and is_ratio_of(ratio, terms, value)
+      }
+    }
+
+    invariant every depth: Size {
+      if number.may_divide_by_zero(depth) and depth >= work_limits.sum() {
+        rest.may_divide_by_zero(depth)
+          and terms.is_empty()
+          and ratio is none
+          and bounds is :unbounded
       }
     }
 
@@ -91,6 +106,8 @@ pub fn finish(number: Number, work_limit: Size) -> Step fails DivisionByZero {
     }
   }
 
+  claim if every depth: Size { number.may_divide_by_zero(depth) } { fails }
+
   var rest = number.expand()
   loop {
     decreases (rest.unread(), rest.weight())
@@ -98,6 +115,12 @@ pub fn finish(number: Number, work_limit: Size) -> Step fails DivisionByZero {
     invariant every value: Pair, depth: Size {
       if number.is_exactly(value) and depth >= rest.terms_read {
         any tail: Pair { rest.may_be(value, tail, depth) }
+      }
+    }
+
+    invariant every depth: Size {
+      if number.may_divide_by_zero(depth) and depth >= rest.terms_read {
+        rest.may_divide_by_zero(depth)
       }
     }
 

@@ -22,8 +22,13 @@ type Operation { form: Form, left: Node, right: Node, to_read: Side }
 spec fn Node.is_ready(self) -> Bool {
   match @feed {
     :nothing => @range is :undefined or (@range is :exactly(_) and @range.is_valid())
-    :source(source) => source.has_more() and @range is :between(_, _) and @range.is_valid()
+    :source(source) => source.has_more()
+      and @range is :between(_, _)
+      and @range.is_valid()
+      and (not @is_waiting() or @range.is_unit())
     :operation(operation) => operation.can_read()
+      and not operation.left.is_waiting()
+      and not operation.right.is_waiting()
       and (@range is :doubtful or (@range is :between(_, _) and @range.is_valid()))
   }
 }
@@ -91,6 +96,24 @@ spec fn Node.may_be_made_of(self, parts: Parts, value: Pair, depth: Int) -> Bool
   }
 }
 
+// Some inputs that agree with the next `depth` terms of each source make one of its divisors zero.
+pub spec fn Node.may_divide_by_zero(self, depth: Int) -> Bool {
+  @range is :undefined
+    or (@range is :doubtful
+      and @feed is :operation(operation)
+      and (operation.left.may_divide_by_zero(depth)
+        or operation.right.may_divide_by_zero(depth)
+        or operation.may_be_infinite(depth)))
+}
+
+spec fn Operation.may_be_infinite(self, depth: Int) -> Bool {
+  any value: Pair { value.bottom == 0 and @may_be(value, depth) }
+}
+
+spec fn Operation.may_divide_by_zero(self, depth: Int) -> Bool {
+  @left.may_divide_by_zero(depth) or @right.may_divide_by_zero(depth) or @may_be_infinite(depth)
+}
+
 // The node is an input that has read a term, and not yet given it.
 pub spec fn Node.is_waiting(self) -> Bool {
   @feed is :source(_) and @range is :between(_, high) and high.bottom.value() != 0
@@ -133,6 +156,20 @@ pub fn Node.combine(take left: Node, operator: Operator, take right: Node) -> No
     }
   }
 
+  claim every depth: Int {
+    if (old left).may_divide_by_zero(depth) or (old right).may_divide_by_zero(depth) {
+      result.may_divide_by_zero(depth)
+    }
+  }
+
+  claim every x: Pair, y: Pair, depth: Int {
+    if (old left).may_be(x, depth)
+        and (old right).may_be(y, depth)
+        and operator.apply(x, y).bottom == 0 {
+      result.may_divide_by_zero(depth)
+    }
+  }
+
   var operation = Operation { form: Form.of(operator), left, right, to_read: :left }
 
   spec start = operation
@@ -157,12 +194,10 @@ pub fn Node.take_term(edit self) -> Integer? {
   }
 
   claim @is_finite() == (old self).is_finite() and @unread() == (old self).unread()
+  claim not @is_waiting()
   claim every value: Pair, depth: Int {
-    if (old self).may_be(value, depth) {
-      not @is_waiting()
-        and if result is some(term) {
-          value.has_floor(term.value()) and @may_be(value.after(term.value()), depth)
-        }
+    if (old self).may_be(value, depth) and result is some(term) {
+      value.has_floor(term.value()) and @may_be(value.after(term.value()), depth)
     }
   }
 
@@ -187,6 +222,10 @@ pub fn Node.read(edit self) {
     if depth > 0 and (old self).may_be(value, depth) and not (old self).is_waiting() {
       @may_be(value, depth - 1)
     }
+  }
+
+  claim every depth: Int {
+    if depth > 0 and (old self).may_divide_by_zero(depth) { @may_divide_by_zero(depth - 1) }
   }
 
   match edit @feed {
@@ -217,6 +256,23 @@ fn Operation.read(edit self) {
     }
   }
 
+  claim every depth: Int {
+    if depth > 0
+        and (old self).may_divide_by_zero(depth)
+        and not (old @left).is_waiting()
+        and not (old @right).is_waiting() {
+      @may_divide_by_zero(depth - 1)
+    }
+  }
+
+  prove every depth: Int {
+    (not @left.may_divide_by_zero(depth) or @left.may_divide_by_zero(depth - 1))
+      and (not @right.may_divide_by_zero(depth) or @right.may_divide_by_zero(depth - 1))
+  } by {
+    fewer_terms_to_zero(@left, depth)
+    fewer_terms_to_zero(@right, depth)
+  }
+
   // If the left operand isn't the one that's read, it keeps its values.
   prove every x: Pair, depth: Int {
     if @left.may_be(x, depth) { @left.may_be(x, depth - 1) }
@@ -245,13 +301,13 @@ fn Operation.catch_up(edit self) -> Range {
   claim result.is_final() or @can_read()
   claim if result.is_known() { result.is_valid() }
   claim @is_finite() == (old self).is_finite() and @unread() == (old self).unread()
+  claim not @left.is_waiting() and not @right.is_waiting()
   claim every value: Pair, depth: Int {
-    if (old self).may_be(value, depth) {
-      @may_be(value, depth)
-        and result.describes(value)
-        and not @left.is_waiting()
-        and not @right.is_waiting()
-    }
+    if (old self).may_be(value, depth) { @may_be(value, depth) and result.describes(value) }
+  }
+
+  claim every depth: Int {
+    if (old self).may_divide_by_zero(depth) { @may_divide_by_zero(depth) and not result.is_known() }
   }
 
   loop {
@@ -259,6 +315,10 @@ fn Operation.catch_up(edit self) -> Range {
     invariant @is_finite() == (old self).is_finite() and @unread() == (old self).unread()
     invariant every value: Pair, depth: Int {
       if (old self).may_be(value, depth) { @may_be(value, depth) }
+    }
+
+    invariant every depth: Int {
+      if (old self).may_divide_by_zero(depth) { @may_divide_by_zero(depth) }
     }
 
     if not @take_operand_term() { break }
@@ -272,17 +332,30 @@ fn Operation.catch_up(edit self) -> Range {
   }
 
   @to_read = corners.wider_side()
-  corners.range()
+  range = corners.range()
+  prove every value: Pair, depth: Int {
+    if @may_be(value, depth) { range.describes(value) }
+  }
+
+  prove every depth: Int {
+    not @left.may_divide_by_zero(depth) and not @right.may_divide_by_zero(depth)
+  }
+
+  prove every depth: Int { not range.is_known() or not @may_be_infinite(depth) }
+  range
 }
 
 // Moves one certain term from an operand into the form. Returns false if neither has one.
 fn Operation.take_operand_term(edit self) -> Bool {
   claim if result { @weight() < (old self).weight() }
   claim @is_finite() == (old self).is_finite() and @unread() == (old self).unread()
+  claim result or not (@left.is_waiting() or @right.is_waiting())
   claim every value: Pair, depth: Int {
-    if (old self).may_be(value, depth) {
-      @may_be(value, depth) and (result or not (@left.is_waiting() or @right.is_waiting()))
-    }
+    if (old self).may_be(value, depth) { @may_be(value, depth) }
+  }
+
+  claim every depth: Int {
+    if (old self).may_divide_by_zero(depth) { @may_divide_by_zero(depth) }
   }
 
   if @left.take_term() is some(term) {

@@ -39,6 +39,11 @@ pub spec fn Range.is_valid(self) -> Bool {
   }
 }
 
+// The range runs from one whole number to the next.
+pub spec fn Range.is_unit(self) -> Bool {
+  @low().bottom == 1 and @high() == Pair { top: @low().top + 1, bottom: 1 }
+}
+
 // This shrinks with each term that's taken, so a range has only so many to give.
 pub spec fn Range.weight(self) -> Int { max(@low().bottom + @high().bottom, 0) }
 

@@ -39,6 +39,23 @@ pub proof fn fewer_terms(node: Node, value: Pair, depth: Int) {
   }
 }
 
+proof fn fewer_terms_to_zero(node: Node, depth: Int) {
+  claim if node.may_divide_by_zero(depth) { node.may_divide_by_zero(depth - 1) }
+
+  if node.feed is :operation(operation) {
+    fewer_terms_to_zero(operation.left, depth)
+    fewer_terms_to_zero(operation.right, depth)
+    prove every x: Pair, y: Pair {
+      if operation.left.may_be(x, depth) and operation.right.may_be(y, depth) {
+        operation.may_be(operation.form.value_at(x, y), depth - 1)
+      }
+    } by {
+      fewer_terms(operation.left, x, depth)
+      fewer_terms(operation.right, y, depth)
+    }
+  }
+}
+
 spec fn Operation.may_be_either_way(self, value: Pair, depth: Int) -> Bool {
   @may_be(value, depth) or @may_be(value.flipped(), depth)
 }

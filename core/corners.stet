@@ -1,5 +1,5 @@
 // What a form's values at the ends of its operands' ranges say about all the values in between.
-part proofs/corners
+part proofs/corners, proofs/reach
 
 import ./form { Form }
 import ./pair { Pair, order_is_transitive, order_passes_through }
@@ -31,6 +31,17 @@ pub spec fn Corners.surround(self, value: Pair) -> Bool {
   every probe: Pair { @agree_on(value, probe) }
 }
 
+pub spec fn Corners.straddle(self, probe: Pair) -> Bool {
+  @reach_above(probe) and @reach_above(probe.flipped())
+}
+
+// Some operands within these ranges give the probe's value, or a zero bottom if it's infinite.
+pub spec fn can_meet(form: Form, left: Range, right: Range, probe: Pair) -> Bool {
+  any x: Pair, y: Pair {
+    left.holds(x) and right.holds(y) and probe.gap_to(form.value_at(x, y)) == 0
+  }
+}
+
 // Returns none unless both ranges are known.
 pub fn Corners.of(form: Form, left: Range, right: Range) -> Corners? {
   claim (result is not none) == (left.is_known() and right.is_known())
@@ -46,6 +57,12 @@ pub fn Corners.of(form: Form, left: Range, right: Range) -> Corners? {
   claim if result is some(corners) {
     every x: Pair, y: Pair {
       if left.holds(x) and right.holds(y) { corners.surround(form.value_at(x, y)) }
+    }
+  }
+
+  claim if result is some(corners) and left.is_valid() and right.is_valid() {
+    every probe: Pair {
+      if corners.straddle(probe) { can_meet(form, left, right, probe) }
     }
   }
 
@@ -68,6 +85,14 @@ pub fn Corners.of(form: Form, left: Range, right: Range) -> Corners? {
     if left.holds(x) and right.holds(y) { corners.agree_on(form.value_at(x, y), probe) }
   } by {
     corners_decide(form, left, right, x, y, probe)
+  }
+
+  prove every probe: Pair {
+    if left.is_valid() and right.is_valid() and corners.straddle(probe) {
+      can_meet(form, left, right, probe)
+    }
+  } by {
+    corners_are_met(form, left, right, probe)
   }
 
   corners
@@ -94,6 +119,10 @@ fn values_at(form: Form, xs: [Point], ys: [Point]) -> List<Point> {
 // or only falls as one operand grows, so its extremes are at the corners.
 pub fn Corners.range(self) -> Range {
   claim if result.is_known() { result.is_valid() }
+  claim every probe: Pair {
+    if result.leaves_open(probe) { @straddle(probe) }
+  }
+
   claim if @points.size == 1 { result.is_final() }
   claim every value: Pair {
     if @surround(value) { result.describes(value) }
@@ -135,6 +164,10 @@ fn Corners.flipped(self) -> Corners {
 fn Corners.span(self, finite: Size) -> Range {
   proved require finite < @points.size and @points[finite].value().bottom > 0
   proved require every corner in @points { corner.value().bottom >= 0 }
+  claim every probe: Pair {
+    if result.leaves_open(probe) { @straddle(probe) }
+  }
+
   claim result.is_valid() and (@points.size > 1 or result is :exactly(_))
   claim every value: Pair {
     if @surround(value) { value.bottom > 0 and result.holds(value) }

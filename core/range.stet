@@ -28,6 +28,12 @@ pub spec fn Range.describes(self, value: Pair) -> Bool {
   }
 }
 
+// The range isn't final, and can't rule out the probe. What a doubtful one can't rule out is
+// infinity.
+pub spec fn Range.leaves_open(self, probe: Pair) -> Bool {
+  if self is :doubtful { probe == Pair.lowest() } else { self is :between(_, _) and @holds(probe) }
+}
+
 pub spec fn Range.is_known(self) -> Bool { self is :exactly(_) | :between(_, _) }
 
 // The range is known, and holds some value.

@@ -56,6 +56,8 @@ internal spec fn Expansion.may_divide_by_zero(self, depth: Int) -> Bool {
   @tail.may_divide_by_zero(depth - @terms_read) and @ratio().bottom == 0
 }
 
+internal spec fn Expansion.is_in_doubt(self) -> Bool { @tail.is_in_doubt() }
+
 // The terms so far and then this tail make this value.
 internal spec fn Expansion.value_with(self, tail: Pair) -> Pair { @given.value_with(tail) }
 
@@ -111,7 +113,7 @@ pub fn Expansion.step(self, work_limit: Size = default_work_limit) -> Step fails
   }
 
   claim if succeeds and result.outcome is :unsettled {
-    result.rest.terms_read == @terms_read + work_limit
+    result.rest.terms_read == @terms_read + work_limit and result.rest.is_in_doubt()
   }
 
   claim if succeeds {
@@ -199,6 +201,7 @@ fn Expansion.bounds(self) -> Bounds {
 fn Expansion.advance(edit self, work_limit: Size) -> Outcome fails DivisionByZero {
   claim old @terms_read <= @terms_read <= old @terms_read + work_limit
   claim if succeeds { @has_given(result, old self) }
+  claim if succeeds and result is :unsettled { @tail.is_in_doubt() }
   claim if succeeds and result is :finished { @tail.range.has_ended() }
   claim if succeeds and (old self).is_finite() { @has_progressed(result, old self) }
   claim if succeeds and result is :unsettled { @terms_read == old @terms_read + work_limit }
@@ -247,7 +250,9 @@ fn Expansion.take_term(edit self) -> Integer? {
   claim @has_given(if result is some(term) { :term(term) } else { :unsettled }, old self)
   claim @is_finite() == (old self).is_finite() and @unread() == (old self).unread()
   claim if result is none {
-    @tail.range.certain_term() is none and identical(self, old self)
+    identical(self, old self)
+      and (@tail.range.is_final() or @tail.is_in_doubt())
+      and (@tail.range is not :exactly(_) or @tail.range.has_ended())
   } else {
     @weight() < (old self).weight()
   }
@@ -271,7 +276,7 @@ fn Expansion.take_term(edit self) -> Integer? {
 
 fn Expansion.read(edit self) {
   // No input term is read once the next output term is certain.
-  proved require @tail.range.certain_term() is none and not @tail.range.is_final()
+  proved require @tail.is_in_doubt() and not @tail.range.is_final()
   claim if (old self).is_finite() { @is_finite() and @unread() < (old self).unread() }
   claim @terms_read == old @terms_read + 1 and @given == old @given
   claim every value: Pair, tail: Pair, depth: Size {

@@ -1,10 +1,10 @@
 // A number that's partly worked out: an input, or an operation on two more such numbers.
-part proofs/node
+part proofs/node, proofs/doubt
 
 import big { Integer }
-import ./corners { Corners, Side }
+import ./corners { Corners, Side, can_meet, same_operands }
 import ./form { Form, Operator }
-import ./pair { Pair }
+import ./pair { Pair, gap_after, order_is_transitive }
 import ./point { Point }
 import ./range { Range }
 import ./source { Source }
@@ -12,6 +12,7 @@ import ./source { Source }
 // The range always takes in everything that has been read.
 pub type Node { pub readonly range: Range, feed: Feed }
   claim @is_ready()
+  claim if @feed is :operation(operation) { operation.has_range(@range) }
 
 // Where a node learns more from. An operation that's exact or undefined needs nothing.
 type Feed = nothing | source(Source) | operation(Operation)
@@ -35,6 +36,20 @@ spec fn Node.is_ready(self) -> Bool {
 
 spec fn Operation.can_read(self) -> Bool {
   if @to_read is :left { not @left.range.is_final() } else { not @right.range.is_final() }
+}
+
+// The range holds all that the form can make of its operands' ranges, and nothing else.
+spec fn Operation.has_range(self, range: Range) -> Bool {
+  opaque
+  if @left.range is :doubtful or @right.range is :doubtful { return range is :doubtful }
+  @left.range.is_valid()
+    and @right.range.is_valid()
+    and (every x: Pair, y: Pair {
+      if @left.range.holds(x) and @right.range.holds(y) { range.describes(@form.value_at(x, y)) }
+    })
+    and every probe: Pair {
+      if range.leaves_open(probe) { can_meet(@form, @left.range, @right.range, probe) }
+    }
 }
 
 // No endless input is left.
@@ -112,6 +127,17 @@ spec fn Operation.may_be_infinite(self, depth: Int) -> Bool {
 
 spec fn Operation.may_divide_by_zero(self, depth: Int) -> Bool {
   @left.may_divide_by_zero(depth) or @right.may_divide_by_zero(depth) or @may_be_infinite(depth)
+}
+
+// The terms read so far allow two different next terms, or a division by zero.
+pub spec fn Node.is_in_doubt(self) -> Bool {
+  @may_divide_by_zero(0) or any low: Pair, whole: Pair, high: Pair {
+    @may_be(low, 0)
+      and @may_be(high, 0)
+      and whole.bottom == 1
+      and low.gap_to(whole) > 0
+      and whole.gap_to(high) >= 0
+  }
 }
 
 // The node is an input that has read a term, and not yet given it.
@@ -195,14 +221,24 @@ pub fn Node.take_term(edit self) -> Integer? {
 
   claim @is_finite() == (old self).is_finite() and @unread() == (old self).unread()
   claim not @is_waiting()
+  claim if result is none and not @range.is_final() { @is_in_doubt() }
   claim every value: Pair, depth: Int {
     if (old self).may_be(value, depth) and result is some(term) {
       value.has_floor(term.value()) and @may_be(value.after(term.value()), depth)
     }
   }
 
-  term = try @range.take_term()
-  if edit @feed is :operation(operation) { operation.form = operation.form.after(term) }
+  term = @range.take_term() else {
+    proof if not @range.is_final() { no_term_is_certain(self) }
+    return none
+  }
+
+  if edit @feed is :operation(operation) {
+    spec before = operation
+    operation.form = operation.form.after(term)
+    proof range_follows_term(before, old @range, operation, @range, term.value())
+  }
+
   prove every value: Pair, depth: Int {
     if (old self).may_be(value, depth) and old @feed is :operation(_) {
       @may_be(value.after(term.value()), depth)
@@ -298,7 +334,7 @@ fn Operation.read(edit self) {
 // It uses the operands' ranges as well as their terms. So an operand that's stuck on a term, as the
 // square of a square root is, doesn't hold up a result that doesn't depend on that term.
 fn Operation.catch_up(edit self) -> Range {
-  claim result.is_final() or @can_read()
+  claim result.is_final() or (@can_read() and @has_range(result))
   claim if result.is_known() { result.is_valid() }
   claim @is_finite() == (old self).is_finite() and @unread() == (old self).unread()
   claim not @left.is_waiting() and not @right.is_waiting()

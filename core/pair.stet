@@ -168,3 +168,8 @@ pub proof fn ends_after(low: Pair, high: Pair, term: Int) {
 
   order_passes_through(Pair { top: term, bottom: 1 }, low, high)
 }
+
+// Taking the same term from two values reverses the gap between them.
+pub proof fn gap_after(tail: Pair, value: Pair, term: Int) {
+  claim tail.gap_to(value.after(term)) == value.gap_to(tail.before(term))
+}

@@ -1,6 +1,6 @@
 // What's known about a number's tail, which is the part after the terms that it has given.
 import big { Integer }
-import ./pair { Pair, ends_after, floor_is_shared }
+import ./pair { Pair, ends_after, gap_after, floor_is_shared }
 import ./point { Point }
 
 // No bottom here is negative. `between` leaves out both ends, and either can be infinite. Leaving
@@ -50,6 +50,11 @@ pub spec fn Range.is_unit(self) -> Bool {
   @low().bottom == 1 and @high() == Pair { top: @low().top + 1, bottom: 1 }
 }
 
+// The range reaches across a whole number, so its values don't agree on their first term.
+pub spec fn Range.spans_whole_number(self) -> Bool {
+  self is :between(_, _) and any whole: Pair { whole.bottom == 1 and @holds(whole) }
+}
+
 // This shrinks with each term that's taken, so a range has only so many to give.
 pub spec fn Range.weight(self) -> Int { max(@low().bottom + @high().bottom, 0) }
 
@@ -93,6 +98,7 @@ pub fn Range.certain_term(self) -> Integer? {
     Pair { top: floor.value() + 1, bottom: 1 }.gap_to(high.value()) > 0
   }
 
+  claim if result is none and self is :between(_, _) and @is_valid() { @spans_whole_number() }
   claim if result is some(term) and @is_valid() {
     @low().has_floor(term.value()) and @high().top <= (term.value() + 1) * @high().bottom
   }
@@ -107,7 +113,11 @@ pub fn Range.certain_term(self) -> Integer? {
     :doubtful | :undefined => none
     :exactly(point) => point.floor()
     :between(low, high) => {
-      term = try low.floor()
+      term = low.floor() else {
+        prove if @is_valid() { @holds(Pair { top: -high.value().top.abs() - 1, bottom: 1 }) }
+        return none
+      }
+
       next_whole = Point.whole(term.add_int(1))
       prove next_whole.value() == Pair { top: term.value() + 1, bottom: 1 }
       prove every value: Pair {
@@ -118,6 +128,10 @@ pub fn Range.certain_term(self) -> Integer? {
         floor_is_shared(low.value(), value, high.value(), term.value())
       }
 
+      prove if @is_valid() and next_whole.value().gap_to(high.value()) > 0 {
+        @holds(next_whole.value())
+      }
+
       if next_whole.gap_to(high).sign() > 0 { none } else { term }
     }
   }
@@ -126,6 +140,13 @@ pub fn Range.certain_term(self) -> Integer? {
 // If the next term is certain, returns it, and becomes the range of the tail after it.
 pub fn Range.take_term(edit self) -> Integer? {
   claim if result is none { self == old self }
+  claim if result is none and self is :between(_, _) and @is_valid() { @spans_whole_number() }
+  claim if result is some(term) and old self is :between(_, _) and (old self).is_valid() {
+    every tail: Pair {
+      if @holds(tail) { (old self).holds(tail.before(term.value())) }
+    }
+  }
+
   claim if result is not none and (old self).is_valid() {
     @is_valid() and @weight() < (old self).weight()
   }
@@ -147,7 +168,20 @@ pub fn Range.take_term(edit self) -> Integer? {
       self = :exactly(if tail.is_finite() { tail } else { Point.infinity() })
     }
     :between(low, high) => {
-      proof if @is_valid() { ends_after(low.value(), high.value(), term.value()) }
+      proof if @is_valid() {
+        ends_after(low.value(), high.value(), term.value())
+        prove every tail: Pair {
+          if tail.is_upright()
+              and high.value().after(term.value()).gap_to(tail) > 0
+              and tail.gap_to(low.value().after(term.value())) > 0 {
+            tail.top > 0 and @holds(tail.before(term.value()))
+          }
+        } by {
+          gap_after(tail, low.value(), term.value())
+          gap_after(tail, high.value(), term.value())
+        }
+      }
+
       self = :between(high.after(term), low.after(term))
     }
   }

@@ -137,6 +137,11 @@ pub fn Source.read(self) -> Reading {
 
 // Returns what the reading tells about the tail that begins with its term.
 pub fn Reading.range(self) -> Range {
+  claim every value: Pair {
+    result.holds(value)
+      == (value.has_floor(@term.value()) and (value.after(@term.value()).bottom == 0) == @is_last)
+  }
+
   if @is_last { return :exactly(Point.whole(@term)) }
   :between(Point.whole(@term), Point.whole(@term.add_int(1)))
 }

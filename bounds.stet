@@ -83,7 +83,11 @@ internal fn Bounds.best_ratio(self, limits: Limits) -> Ratio? {
 
 // Returns the bounds of a number that begins with the given terms, and has a tail in this range.
 internal fn Bounds.of(given: Convergents, tail: Range) -> Bounds {
-  claim tail.is_known() or result is :unbounded
+  claim (result is :unbounded)
+    == not (tail.is_known()
+      and given.value_with(tail.low()).bottom != 0
+      and given.value_with(tail.high()).bottom != 0)
+  claim if tail.is_valid() { result.are_in_order() }
   claim if tail.has_ended() and tail.is_valid() and given.latest.is_finite() {
     result is :exactly(_)
   }
@@ -113,6 +117,13 @@ internal fn Bounds.of(given: Convergents, tail: Range) -> Bounds {
         tail_between(given, low.value(), value, high.value(), a.value(), b.value())
       }
 
+      spec middle = Pair {
+        top: low.value().top + high.value().top,
+        bottom: low.value().bottom + high.value().bottom,
+      }
+
+      prove if tail.is_valid() { tail.holds(middle) }
+
       // Each term reverses the order.
       if a.compare(b) < 0 { :between(a, b) } else { :between(b, a) }
     }
@@ -120,6 +131,7 @@ internal fn Bounds.of(given: Convergents, tail: Range) -> Bounds {
 }
 
 fn finite_end(given: Convergents, tail: Point) -> Ratio? {
+  claim (result is none) == (given.value_with(tail.value()).bottom == 0)
   claim if result is some(end) { is_end(given.value_with(tail.value()), end.value()) }
 
   end = given.with_tail(tail)

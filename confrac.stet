@@ -284,11 +284,7 @@ pub fn Number.best_ratio(
   }
 
   claim if fails Unsettled(failure) {
-    any depth: Size { @is_within(failure.bounds, depth) }
-  }
-
-  claim if fails Unsettled(failure) and failure.bounds.are_in_order() {
-    failure.bounds.leave_open(within)
+    failure.bounds.leave_open(within) and any depth: Size { @is_within(failure.bounds, depth) }
   }
 
   claim if fails DivisionByZero(_) {
@@ -301,7 +297,11 @@ pub fn Number.best_ratio(
     any depth: Size { not @may_divide_by_zero(depth) }
   }
 
+  // Every step gets the work limit, and it only gives up after one has used all of that.
   claim before Expansion.step(_, limit) { limit == work_limit }
+  claim if fails Unsettled(_) {
+    last Expansion.step returned Step { outcome: :unsettled, .. }
+  }
 
   limits = Limits { top: max_numerator, bottom: max_denominator }
   var rest = @expand()

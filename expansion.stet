@@ -129,6 +129,8 @@ pub fn Expansion.step(self, work_limit: Size = default_work_limit) -> Step fails
     result.bounds is :exactly(_)
   }
 
+  claim if succeeds { result.bounds.are_in_order() }
+
   // A division by zero gives no term, no ratio and no bounds.
   claim if succeeds {
     every depth: Size {
@@ -189,6 +191,7 @@ pub fn Expansion.step(self, work_limit: Size = default_work_limit) -> Step fails
 }
 
 fn Expansion.bounds(self) -> Bounds {
+  claim result.are_in_order()
   claim @tail.range.is_known() or result is :unbounded
   claim if @tail.range.has_ended() and @ratio().bottom != 0 { result is :exactly(_) }
   claim every value: Pair, tail: Pair, depth: Size {

@@ -96,6 +96,16 @@ pub fn take_steps(number: Number, work_limits: [Size]) -> Answer fails DivisionB
 pub fn finish(number: Number, work_limit: Size) -> Step fails DivisionByZero {
   proved require number.is_finite() and work_limit >= 1
   claim terminates
+
+  // These count the reads, check a reduced ratio or a tail's sign, and ask an input for its term.
+  claim never panics except [
+    "deep recursion",
+    expansion.Expansion.read,
+    ratio.divide_exactly,
+    source.Source.read,
+    bounds.finite_end,
+    surd.Surd.over_divisor,
+  ]
   claim every value: Pair {
     if number.is_exactly(value) {
       succeeds

@@ -14,6 +14,7 @@ pub type Corners {
   pub readonly rows: Size,
   pub readonly columns: Size,
 }
+  claim @points.size == @rows * @columns
 
 // Some corner is above the probe. To ask if one is below it, flip the probe.
 pub spec fn Corners.reach_above(self, probe: Pair) -> Bool {
@@ -99,7 +100,7 @@ pub fn Corners.of(form: Form, left: Range, right: Range) -> Corners? {
 }
 
 fn values_at(form: Form, xs: [Point], ys: [Point]) -> List<Point> {
-  claim if xs.size == 1 { result.size == ys.size }
+  claim result.size == xs.size * ys.size
   claim every value in result {
     any x in xs {
       any y in ys { value.value() == form.value_at(x.value(), y.value()) }

@@ -90,7 +90,7 @@ spec fn Number.has_pattern(self, start: [Int], cycle: [Progression]) -> Bool {
 // Either the number is exactly the root, or it may be any value that's near enough to the root.
 spec fn Number.is_root_of(self, square: Pair) -> Bool {
   (any root: Pair {
-    root.is_size() and root.squared().gap_to(square) == 0 and @is_exactly(root)
+    root.is_nonnegative() and root.squared().gap_to(square) == 0 and @is_exactly(root)
   })
     or every depth: Size {
       any low: Pair, high: Pair {

@@ -1,4 +1,4 @@
-// The package's main promise, stated for any number of steps. This file is only here for its proof.
+// The package's main promises, for any number of steps. This file is only here for its proofs.
 import big { Integer }
 import ./confrac { Bounds, DivisionByZero, Number, Ratio, Step }
 import ./core/pair { Pair, one_more_term }
@@ -135,7 +135,29 @@ pub fn finish(number: Number, work_limit: Size) -> Step fails DivisionByZero {
     }
 
     step = rest.step(work_limit)
-    if step.outcome is :finished { return step }
+    if step.outcome is :finished {
+      spec depth = step.rest.terms_read
+
+      // With no tail left, the value is a multiple of the last ratio.
+      prove every value: Pair, tail: Pair {
+        if value.bottom > 0 and rest.may_be(value, tail, depth) {
+          step.rest.ratio().bottom > 0 and step.rest.ratio().gap_to(value) == 0
+        }
+      } by {
+        prove tail.bottom == 0 and step.rest.may_be(value, tail, depth)
+        prove value.bottom == tail.top * step.rest.ratio().bottom
+        prove value.top == tail.top * step.rest.ratio().top
+      }
+
+      prove every value: Pair {
+        if number.is_exactly(value) {
+          any tail: Pair { rest.may_be(value, tail, depth) }
+        }
+      }
+
+      return step
+    }
+
     rest = step.rest
   }
 }

@@ -84,7 +84,6 @@ pub fn closest_between(low: Point, high: Point, limits: Limits) -> Point? {
   prove every value: Pair, rival: Pair {
     if value.is_between(from, to) and limits.allow(rival) { not beats(rival, best.value(), value) }
   } by {
-    prove not beats(rival, best.value(), inside.value())
     unbeaten_inside(best.value(), rival, from, value, to, inside.value())
   }
 
@@ -98,24 +97,12 @@ fn is_beaten(candidate: Point, value: Point, limits: Limits) -> Bool {
   }
 
   best = closest(value, limits)
-  prove every rival: Pair {
-    if limits.allow(rival) and rival.is_closer(candidate.value(), value.value()) {
-      best.value().is_closer(candidate.value(), value.value())
-    }
-  } by {
-    prove not beats(rival, best.value(), value.value())
-    order_is_transitive(
-      distance(best.value(), value.value()),
-      distance(rival, value.value()),
-      distance(candidate.value(), value.value()),
-    )
-  }
 
   is_closer(best, candidate, value)
 }
 
 fn closest_to_size(size: Point, limits: Limits) -> Point {
-  proved require size.value().is_size()
+  proved require size.value().is_nonnegative()
   claim limits.have_best(result.value(), size.value())
 
   var tail = Range.exactly(size), given = Convergents.new()

@@ -47,10 +47,6 @@ pub fn Convergents.push(edit self, term: Integer) {
     @value_with(tail.after(term.value())) == (old self).value_with(tail)
   }
 
-  prove every tail: Pair {
-    if tail.top > tail.bottom and tail.has_floor(term.value()) { term.value() >= 1 }
-  }
-
   self = Convergents { latest: scale_and_add(term, @latest, @previous), previous: @latest }
 }
 
@@ -72,12 +68,8 @@ pub proof fn term_improves(before: Convergents, after: Convergents, tail: Pair, 
   if old_ratio.bottom != 0 {
     (value, unit) = (before.value_with(tail), old_ratio.gap_to(before.previous.value()))
     remainder = tail.after(term).bottom
-    prove old_ratio.gap_to(value) == unit * tail.bottom
-    prove new_ratio.gap_to(value) == -unit * remainder
     prove old_ratio.gap_to(value).abs() == tail.bottom
       and new_ratio.gap_to(value).abs() == remainder
-    prove term >= 1
     prove new_ratio.bottom >= old_ratio.bottom
-    prove remainder * old_ratio.bottom < tail.bottom * new_ratio.bottom
   }
 }

@@ -177,7 +177,6 @@ fn Corners.span(self, finite: Size) -> Range {
   spec start = @points[finite].value()
   var low = finite, high = finite
   for at, corner in @points {
-    invariant low < @points.size and high < @points.size
     invariant low == finite or @points[low].value().gap_to(start) > 0
     invariant high == finite or start.gap_to(@points[high].value()) > 0
     invariant every seen in 0..at {

@@ -4,7 +4,7 @@ part proofs/node, proofs/doubt
 import big { Integer }
 import ./corners { Corners, Side, can_meet, same_operands }
 import ./form { Form, Operator }
-import ./pair { Pair, gap_after, order_is_transitive }
+import ./pair { Pair }
 import ./point { Point }
 import ./range { Range }
 import ./source { Source }
@@ -269,11 +269,28 @@ pub fn Node.read(edit self) {
     :source(source) => {
       reading = source.read()
       @range = reading.range()
+      prove every value: Pair, depth: Int {
+        if depth > 0 and source.may_be(value, depth) {
+          @range.holds(value)
+            and (reading.is_last
+              or reading.rest.may_be(value.after(reading.term.value()), depth - 1))
+        }
+      }
+
+      prove reading.is_last or (@range.is_unit() and @range.low().top == reading.term.value())
       source = reading.rest
     }
     :operation(operation) => {
+      spec before = operation
       operation.read()
       @range = operation.catch_up()
+      prove every value: Pair, depth: Int {
+        if depth > 0 and value.bottom > 0 and before.may_be_either_way(value, depth) {
+          operation.may_be_either_way(value, depth - 1) and @range.holds(value)
+        }
+      } by {
+        prove @range.describes(value) or @range.describes(value.flipped())
+      }
     }
   }
 

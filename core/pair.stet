@@ -37,11 +37,11 @@ pub spec fn Pair.is_closer(self, other: Pair, target: Pair) -> Bool {
 
 pub spec fn Pair.squared(self) -> Pair { Pair { top: @top * @top, bottom: @bottom * @bottom } }
 
-pub spec fn Pair.is_size(self) -> Bool { @top >= 0 and @bottom > 0 }
+pub spec fn Pair.is_nonnegative(self) -> Bool { @top >= 0 and @bottom > 0 }
 
 // This value's square root is above `low` and below `high`.
 pub spec fn Pair.has_root_between(self, low: Pair, high: Pair) -> Bool {
-  low.is_size() and high.is_size() and @is_between(low.squared(), high.squared())
+  low.is_nonnegative() and high.is_nonnegative() and @is_between(low.squared(), high.squared())
 }
 
 pub spec fn Pair.flipped(self) -> Pair { Pair { top: -@top, bottom: -@bottom } }
@@ -128,20 +128,12 @@ pub proof fn floor_is_shared(low: Pair, value: Pair, high: Pair, term: Int) {
 pub proof fn one_more_term(tail: Pair, terms: [Int], last: Int) {
   claim tail.preceded_by(terms + [last]) == tail.before(last).preceded_by(terms)
 
-  if terms.size > 0 {
-    prove (terms + [last])[1..] == terms[1..] + [last]
-    one_more_term(tail, terms[1..], last)
-  }
+  if terms.size > 0 { one_more_term(tail, terms[1..], last) }
 }
 
 pub proof fn next_tail(value: Pair, position: Int, term: Int) {
   require position >= 0, value.has_term(position, term)
   claim value.tail_at(position + 1) == value.tail_at(position).after(term)
-
-  tail = value.tail_at(position)
-  prove tail.bottom > 0
-  scaling_keeps_order(term, tail.top.floor_div(tail.bottom), tail.bottom)
-  prove tail.top.floor_div(tail.bottom) == term
 }
 
 // Two fractions with a gap of 1 are each in lowest terms.
@@ -154,7 +146,6 @@ pub proof fn neighbor_is_reduced(value: Pair, neighbor: Pair) {
   } by {
     prove value.gap_to(neighbor) * same.bottom
       == value.gap_to(same) * neighbor.bottom + same.gap_to(neighbor) * value.bottom
-    prove same.bottom == same.gap_to(neighbor).abs() * value.bottom
   }
 }
 
@@ -163,13 +154,4 @@ pub proof fn ends_after(low: Pair, high: Pair, term: Int) {
   require low.is_below(high), low.has_floor(term), high.top <= (term + 1) * high.bottom
   claim high.after(term).is_below(low.after(term))
   claim high.after(term).bottom + low.after(term).bottom < low.bottom + high.bottom
-
-  prove high.after(term).gap_to(low.after(term)) == low.gap_to(high)
-
-  order_passes_through(Pair { top: term, bottom: 1 }, low, high)
-}
-
-// Taking the same term from two values reverses the gap between them.
-pub proof fn gap_after(tail: Pair, value: Pair, term: Int) {
-  claim tail.gap_to(value.after(term)) == value.gap_to(tail.before(term))
 }

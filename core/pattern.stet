@@ -149,14 +149,5 @@ proof fn stays_positive(start: [Int], cycle: [Progression], position: Int) {
   claim if position >= 1 { term_of(start, cycle, position) >= 1 }
   decreases max(position, 0)
 
-  if position > start.size + cycle.size {
-    stays_positive(start, cycle, position - cycle.size)
-    offset = position - start.size
-    division_is_unique(
-      offset,
-      cycle.size,
-      (offset - cycle.size) / cycle.size + 1,
-      (offset - cycle.size) % cycle.size,
-    )
-  }
+  if position > start.size + cycle.size { stays_positive(start, cycle, position - cycle.size) }
 }

@@ -62,14 +62,8 @@ proof fn floor_is_right(number: Quadratic) {
   claim number.gap_to(number.end(0, false)) < 0 < number.gap_to(number.end(0, true))
 
   (offset, root) = (number.next().offset, number.root)
-  prove term >= 0
-  scaling_keeps_order(0, term, divisor)
-  prove 0 <= offset <= root
   product_grows(offset, offset, root, root)
   product_grows(root + 1, root + 1, offset + divisor, offset + divisor)
-  prove number.gap_to(number.end(0, false)) == offset * offset - number.square
-  prove number.gap_to(number.end(0, true))
-    == (offset + divisor) * (offset + divisor) - number.square
 }
 
 pub proof fn divides_exactly(number: Quadratic, multiple: Int) {
@@ -97,7 +91,6 @@ pub proof fn next_is_tail(number: Quadratic) {
   // The next tail is above 1.
   scaling_keeps_order(root + 1 - next.offset, divisor, root + 1 + next.offset)
   prove later * divisor < (root + 1 + next.offset) * divisor
-  prove later <= root + next.offset
 }
 
 // Putting a term in front of a fraction moves it to the other side.

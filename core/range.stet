@@ -1,6 +1,6 @@
 // What's known about a number's tail, which is the part after the terms that it has given.
 import big { Integer }
-import ./pair { Pair, ends_after, gap_after, floor_is_shared }
+import ./pair { Pair, ends_after, floor_is_shared }
 import ./point { Point }
 
 // No bottom here is negative. `between` leaves out both ends, and either can be infinite. Leaving
@@ -128,10 +128,6 @@ pub fn Range.certain_term(self) -> Integer? {
         floor_is_shared(low.value(), value, high.value(), term.value())
       }
 
-      prove if @is_valid() and next_whole.value().gap_to(high.value()) > 0 {
-        @holds(next_whole.value())
-      }
-
       if next_whole.gap_to(high).sign() > 0 { none } else { term }
     }
   }
@@ -168,19 +164,7 @@ pub fn Range.take_term(edit self) -> Integer? {
       self = :exactly(if tail.is_finite() { tail } else { Point.infinity() })
     }
     :between(low, high) => {
-      proof if @is_valid() {
-        ends_after(low.value(), high.value(), term.value())
-        prove every tail: Pair {
-          if tail.is_upright()
-              and high.value().after(term.value()).gap_to(tail) > 0
-              and tail.gap_to(low.value().after(term.value())) > 0 {
-            tail.top > 0 and @holds(tail.before(term.value()))
-          }
-        } by {
-          gap_after(tail, low.value(), term.value())
-          gap_after(tail, high.value(), term.value())
-        }
-      }
+      proof if @is_valid() { ends_after(low.value(), high.value(), term.value()) }
 
       self = :between(high.after(term), low.after(term))
     }

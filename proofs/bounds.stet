@@ -53,7 +53,6 @@ proof fn tail_between(given: Convergents, low: Pair, value: Pair, high: Pair, a:
 
   (at_low, whole, at_high) =
     (given.value_with(low), given.value_with(value), given.value_with(high))
-  prove low.gap_to(high) > 0
   prove low.gap_to(high) * whole.bottom
     == value.gap_to(high) * at_low.bottom + low.gap_to(value) * at_high.bottom
   gaps_are_kept(given, low, value)

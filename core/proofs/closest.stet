@@ -29,10 +29,8 @@ proof fn mirrored(limits: Limits, best: Pair, value: Pair) {
   prove every other: Pair {
     if limits.allow(other) { not beats(other, negated(best), negated(value)) }
   } by {
-    prove limits.allow(negated(other))
     prove distance(other, negated(value)) == distance(negated(other), value)
     prove distance(negated(best), negated(value)) == distance(best, value)
-    prove not beats(negated(other), best, value)
   }
 }
 
@@ -48,7 +46,6 @@ proof fn exact_is_best(limits: Limits, best: Pair, neighbor: Pair, value: Pair) 
     if other.gap_to(value) == 0 {
       order_is_transitive(best, value, other)
       order_is_transitive(other, value, best)
-      prove best.gap_to(other) == 0
     }
   }
 }
@@ -78,14 +75,6 @@ proof fn beyond_neighbor(near: Pair, far: Pair, weights: Pair, parts: Pair) {
   }
 }
 
-proof fn beaten_in_turn(a: Pair, b: Pair, c: Pair, value: Pair) {
-  require a.bottom > 0, b.bottom > 0, c.bottom > 0
-  require not beats(b, a, value), not beats(c, b, value)
-  claim not beats(c, a, value)
-
-  order_is_transitive(distance(a, value), distance(b, value), distance(c, value))
-}
-
 // Any fraction between two neighbors has parts at least as large as the sums of theirs.
 proof fn neighbors_decide(limits: Limits, a: Pair, b: Pair, weights: Pair, other: Pair) {
   spec value = weights.blend(a, b)
@@ -102,13 +91,13 @@ proof fn neighbors_decide(limits: Limits, a: Pair, b: Pair, weights: Pair, other
   prove unit * unit == 1
   prove parts.blend(a, b)
     == Pair { top: unit * unit * other.top, bottom: unit * unit * other.bottom }
-  prove parts.blend(a, b) == other
   if parts.bottom <= 0 {
     beyond_neighbor(a, b, weights, parts)
   } else if parts.top <= 0 {
     swapped = Pair { top: weights.bottom, bottom: weights.top }
     beyond_neighbor(b, a, swapped, Pair { top: parts.bottom, bottom: parts.top })
   } else {
+    // It's between the two, and so it's over a limit.
     prove other.top >= a.top + b.top and other.bottom >= a.bottom + b.bottom
   }
 }
@@ -149,33 +138,12 @@ proof fn last_term_decides(
     if limits.allow(rival) { not beats(rival, best, value) }
   } by {
     neighbors_decide(limits, latest, other, weights, rival)
-    if latest.bottom > 0 and not beats(rival, latest, value) {
-      beaten_in_turn(best, latest, rival, value)
-    } else {
-      beaten_in_turn(best, other, rival, value)
-    }
   }
 }
 
 pub proof fn best_is_reduced(limits: Limits, best: Pair, value: Pair) {
   require limits.have_best(best, value)
   claim best.is_in_lowest_terms()
-
-  prove every same: Pair {
-    if same.bottom > 0 and best.gap_to(same) == 0 { same.bottom >= best.bottom }
-  } by {
-    same_distance(best, same, value)
-    prove same.top.abs() * best.bottom == best.top.abs() * same.bottom
-    prove if same.bottom < best.bottom { same.top.abs() <= best.top.abs() }
-    prove if same.bottom < best.bottom { limits.allow(same) and beats(same, best, value) }
-  }
-}
-
-proof fn same_distance(a: Pair, b: Pair, value: Pair) {
-  require a.bottom > 0, b.bottom > 0, a.gap_to(b) == 0
-  claim not a.is_closer(b, value) and not b.is_closer(a, value)
-
-  prove a.gap_to(value) * b.bottom - b.gap_to(value) * a.bottom == value.bottom * a.gap_to(b)
 }
 
 spec fn halfway(a: Pair, b: Pair) -> Pair {
@@ -191,11 +159,10 @@ proof fn halfway_decides(a: Pair, b: Pair, value: Pair) {
   claim a.is_closer(b, value) == (side < 0) and b.is_closer(a, value) == (side > 0)
 
   (from_a, from_b) = (a.gap_to(value) * b.bottom, b.gap_to(value) * a.bottom)
+
+  // One is smaller in size if their difference and their sum have opposite signs.
   prove from_a - from_b == value.bottom * a.gap_to(b)
-  prove (from_a - from_b).sign() == a.gap_to(b).sign()
   prove from_a + from_b == halfway(a, b).gap_to(value)
-  prove a.gap_to(value).abs() * b.bottom == from_a.abs()
-  prove b.gap_to(value).abs() * a.bottom == from_b.abs()
 }
 
 // A point that's outside the ends, or at one, is on the same side of everything between them.
@@ -214,10 +181,8 @@ proof fn unbeaten_inside(best: Pair, rival: Pair, low: Pair, value: Pair, high: 
   require not rival.is_closer(best, low), not rival.is_closer(best, high)
   claim not beats(rival, best, value)
 
-  if rival.gap_to(best) == 0 {
-    same_distance(rival, best, known)
-    same_distance(rival, best, value)
-  } else {
+  // A rival with the same value ties everywhere.
+  if rival.gap_to(best) != 0 {
     halfway_decides(rival, best, low)
     halfway_decides(rival, best, value)
     halfway_decides(rival, best, high)
@@ -252,16 +217,11 @@ proof fn beaten_inside(
   same_side(half, low, known, high)
   if end == low {
     prove low.gap_to(half) > 0 and half.gap_to(known) >= 0
-    order_is_transitive(value, half, known)
     order_is_transitive(value, known, high)
   } else {
     prove half.gap_to(high) > 0 and known.gap_to(half) >= 0
-    order_is_transitive(known, half, value)
     order_is_transitive(low, known, value)
   }
-
-  prove value.is_between(low, high) and beats(rival, best, value)
-  prove limits.tell_apart(known, value)
 }
 
 pub proof fn best_for_same_value(limits: Limits, best: Pair, value: Pair, same: Pair) {
@@ -272,11 +232,9 @@ pub proof fn best_for_same_value(limits: Limits, best: Pair, value: Pair, same: 
     if limits.allow(rival) { not beats(rival, best, same) }
   } by {
     half = halfway(rival, best)
-    prove not beats(rival, best, value)
     halfway_decides(rival, best, value)
     halfway_decides(rival, best, same)
     prove value.bottom * half.gap_to(same)
       == same.bottom * half.gap_to(value) + half.bottom * value.gap_to(same)
-    prove half.gap_to(same).sign() == half.gap_to(value).sign()
   }
 }

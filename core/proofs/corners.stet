@@ -31,13 +31,11 @@ proof fn marks_decide(range: Range, value: Pair, probe: Pair, a: Pair, b: Pair) 
   prove inside == value.top * p + value.bottom * q
   if range is :exactly(_) {
     prove inside * low.bottom - at_low * value.bottom == p * low.gap_to(value)
-    prove inside * low.top - at_low * value.top == -q * low.gap_to(value)
     prove (low.bottom == 0) == (value.bottom == 0)
   } else if range.is_anywhere() {
-    prove height(range.mark(:middle), probe, a, b) == q
-    prove value.bottom > 0
     prove if at_low >= 0 and at_high >= 0 { p == 0 }
   } else {
+    // The value is a blend of the two ends, with positive weights.
     prove low.gap_to(high) * inside == value.gap_to(high) * at_low + low.gap_to(value) * at_high
     weighted_sum(low.gap_to(high), inside, value.gap_to(high), at_low, low.gap_to(value), at_high)
   }
@@ -135,9 +133,7 @@ proof fn widening(corner: Pair, low: Pair, start: Pair, high: Pair) {
   }
 
   if corner.gap_to(low) > 0 {
-    prove low.bottom > 0
     order_passes_through(corner, low, start)
-    order_passes_through(corner, start, high)
     prove every other: Pair {
       if other.bottom >= 0 and low.gap_to(other) >= 0 { corner.gap_to(other) >= 0 }
     } by {
@@ -146,7 +142,6 @@ proof fn widening(corner: Pair, low: Pair, start: Pair, high: Pair) {
   }
 
   if high.gap_to(corner) > 0 {
-    prove high.bottom > 0
     order_passes_through(start, high, corner)
     order_passes_through(low, start, corner)
     prove every other: Pair {
@@ -176,10 +171,7 @@ proof fn between_extremes(corners: Corners, finite: Size, low: Size, high: Size,
 
   // The gap from a flipped point is the gap to it.
   prove corners.agree_on(value, Pair.lowest())
-  prove corners.agree_on(value, lowest)
   prove corners.agree_on(value, highest.flipped())
   prove not corners.reach_above(lowest.flipped())
   prove not corners.reach_above(highest)
-  prove corners.reach_above(lowest) == (low != high)
-  prove corners.reach_above(highest.flipped()) == (low != high)
 }

@@ -30,23 +30,18 @@ proof fn range_follows_term(
   } by {
     value = before.form.value_at(x, y)
     prove range.describes(value)
-    prove value.flipped().after(term) == value.after(term).flipped()
     tail = if range.holds(value) { value.after(term) } else { value.after(term).flipped() }
     prove tails.holds(tail)
-    prove tail.gap_to(tails.high()) > 0 and tails.high().bottom >= 0
     prove tail.bottom > 0
   }
 
   prove every probe: Pair {
     if tails.leaves_open(probe) { can_meet(after.form, left, right, probe) }
   } by {
-    prove range.leaves_open(probe.before(term))
     prove can_meet(before.form, left, right, probe.before(term))
     prove every x: Pair, y: Pair {
       probe.gap_to(after.form.value_at(x, y))
         == -probe.before(term).gap_to(before.form.value_at(x, y))
-    } by {
-      gap_after(probe, before.form.value_at(x, y), term)
     }
   }
 }
@@ -106,7 +101,6 @@ proof fn range_is_full(node: Node) {
     prove every value: Pair {
       if node.range.holds(value) { node.can_equal(value) }
     } by {
-      prove node.range.leaves_open(value)
       operands_meet(operation, value)
       prove every x: Pair, y: Pair {
         if operation.left.may_be(x, 0)
@@ -120,12 +114,6 @@ proof fn range_is_full(node: Node) {
         prove node.may_be_here(made.upright(), 0)
         prove node.may_be(made.upright(), 0) and value.gap_to(made.upright()) == 0
       }
-    }
-  } else {
-    prove every value: Pair {
-      if node.range.holds(value) { node.may_be(value, 0) and value.gap_to(value) == 0 }
-    } by {
-      prove node.may_be_here(value, 0)
     }
   }
 }
@@ -163,11 +151,8 @@ proof fn no_term_is_certain(node: Node) {
     } by {
       below = Pair { top: end.top + whole.top, bottom: end.bottom + 1 }
       prove node.range.holds(below) and below.gap_to(whole) > 0
-      prove node.can_equal(below) and node.can_equal(whole)
       prove every low: Pair {
         if node.may_be(low, 0) and below.gap_to(low) == 0 { low.gap_to(whole) > 0 }
-      } by {
-        order_is_transitive(low, below, whole)
       }
     }
   }

@@ -50,6 +50,7 @@ proof fn fewer_terms_to_zero(node: Node, depth: Int) {
         operation.may_be(operation.form.value_at(x, y), depth - 1)
       }
     } by {
+      // Both operands keep their values, and so the form keeps its own.
       fewer_terms(operation.left, x, depth)
       fewer_terms(operation.right, y, depth)
     }

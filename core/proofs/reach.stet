@@ -131,11 +131,8 @@ proof fn meets_between(
   require corner_gap(form, below.0, below.1, probe.flipped()) > 0
   claim can_meet(form, left, right, probe)
 
-  gap_is_height(form, above.0, above.1, probe)
   gap_is_height(form, above.0, below.1, probe)
   gap_is_height(form, below.0, below.1, probe)
-  gap_is_height(form, below.0, below.1, probe.flipped())
-  prove corner_gap(form, below.0, below.1, probe) < 0
   turn = corner_gap(form, above.0, below.1, probe)
   if turn < 0 {
     row = along_row(form, above.0)
@@ -166,14 +163,6 @@ proof fn corners_are_met(form: Form, left: Range, right: Range, probe: Pair) {
 proof fn same_height(value: Pair, same: Pair, probe: Pair, a: Pair, b: Pair) {
   require value.is_upright(), value.gap_to(same) == 0, height(value, probe, a, b) == 0
   claim height(same, probe, a, b) == 0
-
-  (p, q) = (probe.gap_to(a), probe.gap_to(b))
-  prove height(value, probe, a, b) == value.top * p + value.bottom * q
-  prove height(same, probe, a, b) == same.top * p + same.bottom * q
-  prove height(same, probe, a, b) * value.bottom - height(value, probe, a, b) * same.bottom
-    == p * value.gap_to(same)
-  prove height(same, probe, a, b) * value.top - height(value, probe, a, b) * same.top
-    == -q * value.gap_to(same)
 }
 
 // Operands with the same values meet the same probe.
@@ -182,9 +171,6 @@ pub proof fn same_operands(form: Form, x: Pair, y: Pair, a: Pair, b: Pair, probe
   require probe.gap_to(form.value_at(x, y)) == 0
   claim probe.gap_to(form.value_at(a, b)) == 0
 
-  gap_is_height(form, x, y, probe)
-  gap_is_height(form, x, b, probe)
-  gap_is_height(form, a, b, probe)
   same_height(y, b, probe, along_row(form, x).0, along_row(form, x).1)
   same_height(x, a, probe, along_column(form, b).0, along_column(form, b).1)
 }

@@ -12,13 +12,7 @@ proof fn list_gives(pattern: Frozen<Pattern>, position: Size, depth: Int) {
 
   decreases terms.size - position
 
-  tail = Pair.of_terms(terms[position + 1..])
-  prove terms[position..][1..] == terms[position + 1..]
-  prove value == tail.before(terms[position])
   if position + 1 < terms.size { list_gives(pattern, position + 1, depth - 1) }
-  prove tail.top > tail.bottom >= 0
-  prove value.after(terms[position]) == tail and value.has_floor(terms[position])
-  prove pattern.term_value(position) == terms[position]
 }
 
 proof fn cycle_gives(pattern: Frozen<Pattern>, position: Size, value: Pair, last: Size) {
@@ -30,7 +24,6 @@ proof fn cycle_gives(pattern: Frozen<Pattern>, position: Size, value: Pair, last
   if position < last {
     cycle_gives(pattern, position + 1, value, last)
     next_tail(value, position, pattern.term_value(position))
-    prove value.has_term(position + 1, pattern.term_value(position + 1))
   }
 }
 
@@ -41,7 +34,6 @@ proof fn rule_gives(rule: Rule, position: Size, value: Pair, last: Size) {
 
   if position < last and Source.rule(rule, position).read() returns reading {
     rule_gives(rule, position + 1, value, last)
-    prove rule.agrees_with(value, position) and rule.agrees_with(value, position + 1)
     next_tail(value, position, reading.term.value())
   }
 }
@@ -73,8 +65,6 @@ proof fn between_before(value: Pair, term: Int, low: Pair, high: Pair) {
   tail = value.after(term)
   prove low.gap_to(tail) == value.gap_to(low.before(term))
   prove tail.gap_to(high) == high.before(term).gap_to(value)
-  prove tail.bottom > 0
-  prove tail.top > tail.bottom
 }
 
 // Some fractions on either side of the root enclose only values that the source may be.
@@ -91,8 +81,6 @@ pub proof fn root_is_enclosed(surd: Surd, square: Pair, depth: Int) {
     root_gives(surd, value, depth)
   }
 
-  divides_exactly(number, square.top)
-  prove number.is_tail()
   ends_enclose(number, depth)
   prove number.gap_to(low) == square.bottom * square.gap_to(low.squared())
   prove number.gap_to(high) == square.bottom * square.gap_to(high.squared())

@@ -32,3 +32,5 @@
   unsettled and unbounded.
 - In `best_ratio`, a tie goes to the smaller denominator, and then to the ratio nearer zero. The
   limit on the numerator ignores its sign, and the work limit is for each term.
+- `best_ratio` goes by the bounds alone, so it never answers while they're `:unbounded`, even if a
+  limit on the numerator leaves one ratio.

@@ -71,33 +71,59 @@ zero, such as √2 × √2 - 2, leaves the result unsettled and unbounded.
 
 `number.best_ratio(max_denominator, max_numerator)` returns the closest of all the ratios within
 those limits, and the second is optional. It needs only the bounds, so it gives 2/1 for √2 × √2. If
-more than one is still possible at the work limit, it fails with `Unsettled`, which has the bounds.
+the bounds still allow more than one at the work limit, it fails with `Unsettled`, which has them.
 
 ## Speed
 A hundred terms of √2 + √3 take about 2 ms, and 3,000 take a second. Twenty terms of a sum of 100
 square roots take two seconds. The work limit counts terms and not time, and each term costs more
 than the last: √2 × √2 takes 6 ms to read 1,000 terms, and 6 s to read 20,000. A number that's used
-twice is worked out twice. Nesting is slow too, with ten terms taking 0.1 s at 1,000 operations deep
-and 20 s at 10,000.
+twice is worked out twice. Nesting is slow too, with ten terms taking 0.05 s at 1,000 operations deep
+and 4 s at 10,000.
 
 ## What's proved
-These hold for any expression, and for any run of steps and work limits (proved.stet). They're
-proved of every fraction that agrees with enough of the inputs' terms. Those fractions close in on
-the true value, or are the true value if the inputs are finite.
+The proofs are about fractions. They hold for every fraction that agrees with enough of the inputs'
+terms. Those fractions close in on the true value, or are the true value if the inputs are finite.
+That last step, to an irrational value itself, isn't checked by the prover.
+
+**Numbers** (confrac.stet)
+- A whole number, a ratio or a finite list has the value that you asked for.
+- A repeating list, a pattern or a rule stands for every fraction that begins with its terms.
+- A square root is exact, or stands for every fraction that's near enough to the root.
+- Each of those calls fails just when its arguments are invalid.
+- The four operations follow the schoolbook rules.
+
+**Steps,** for any expression, and any run of steps and work limits (proved.stet, expansion.stet)
 - Every term that's given is the value's next term, so none is ever taken back.
 - The bounds contain the value.
+- The ratio is the value of the terms so far, in lowest terms, and closer than the one before.
 - `:finished` is only said when no terms are left, and `DivisionByZero` only if there's no value.
+- A division by zero never gives a term, a ratio or bounds.
 - A step makes no more reads than its work limit, and is only unsettled when it has made them all.
-- A step makes no read once the range that it has worked out makes the next term certain.
+- A step only reads, or is unsettled, while the input terms so far allow two different next terms
+  or a division by zero. An input that's used twice counts as two.
+- If the inputs are fractions and finite lists, stepping with a work limit of 1 or more comes to an
+  end. It gives the exact answer as its ratio and its bounds, or fails if it divides by zero.
 
-The proofs start from the terms that each input gives, and cover the calls that return. That
-reducing a ratio keeps its value is checked on every call.
+**`best_ratio`** (confrac.stet)
+- Its answer is within the limits, and no ratio within them is closer or wins a tie.
+- It gives no answer for a division by zero, and reports one only if there's no value.
+- It passes its work limit to every step. It only gives up after an unsettled one, and then its
+  bounds are true, and are either `:unbounded` or hold two values with different best ratios.
+
+## What's checked at run time
+The proofs cover the calls that return, and rely on the claims of `big`. These are checked on every
+call, and would panic:
+- `big`'s greatest common divisor does divide, and its whole square root is right.
+- The bounds' denominators have the right sign.
+- Your rule's terms are at least 1.
+
+Running out of stack on a very deep expression, or out of memory, isn't ruled out.
 
 ## What's only tested
 Most of these are compared with schoolbook fractions on generated expressions (tests/model.tests).
-- Lists, patterns, rules and square roots give the right input terms.
-- The bounds close in and never widen, and a term is given as soon as they settle it.
-- Finite inputs do reach their exact answer.
-- Each ratio is the value of the terms so far, in lowest terms, and is closer than the one before.
-- A division by zero never gives a term, a ratio or bounds.
-- `best_ratio` agrees with a search of every ratio.
+- With endless inputs, the bounds close in and never widen, and a step that gives a term has bounds.
+- Resuming in small steps gives what one large step does.
+- The bounds' ends, and a `Ratio` that you make, are in lowest terms.
+- `best_ratio` comes to an end.
+- The default work limit is 1,000, and a rule is only asked for the terms that are read.
+- Which `InvalidTerms` a call fails with, the messages and `to_float`.

@@ -22,3 +22,12 @@ test "a sum of a thousand ratios is exact without any reading" {
   for n in 1..=1000 { sum = sum.add(Number.ratio(1, n * (n + 1))) }
   expect sum.expand().step(work_limit: 0).bounds == :exactly(Ratio(1000, 1001))
 }
+
+test "a running total of 60 numbers settles within the default work limit" {
+  golden = Number.repeating([1], [1])
+  var sum = Number.whole(0)
+  for _ in 0..60 { sum = sum.add(golden) }
+
+  // It's 97.08…, and nine terms of each input are enough to show that.
+  expect sum.expand().step().ratio == Ratio(97, 1)
+}

@@ -97,10 +97,12 @@ pub fn finish(number: Number, work_limit: Size) -> Step fails DivisionByZero {
   proved require number.is_finite() and work_limit >= 1
   claim terminates
 
-  // These count the reads, check a reduced ratio or a tail's sign, and ask an input for its term.
+  // These count the reads or the inputs, check a reduced ratio or a tail's sign, and ask an input
+  // for its term.
   claim never panics except [
     "deep recursion",
     expansion.Expansion.read,
+    node.Operation.count_inputs,
     ratio.divide_exactly,
     source.Source.read,
     bounds.finite_end,

@@ -208,9 +208,12 @@ fn Corners.span(self, finite: Size) -> Range {
   if low == high { :exactly(@points[low]) } else { :between(@points[low], @points[high]) }
 }
 
-// Returns the operand that leaves the result less certain. It's never one that's known exactly,
-// unless both are.
-pub fn Corners.wider_side(self) -> Side {
+// Returns the operand whose inputs leave the result less certain, on average. It's never one that's
+// known exactly, unless both are.
+//
+// Going by an operand's whole width would have a running total read until it's as narrow as the one
+// input that's added next, so each operation would double the precision asked of those before it.
+pub fn Corners.wider_side(self, left_inputs: Size, right_inputs: Size) -> Side {
   claim if @rows > 1 or @columns > 1 {
     if result is :left { @rows > 1 } else { @columns > 1 }
   }
@@ -227,16 +230,19 @@ pub fn Corners.wider_side(self) -> Side {
   if signs_differ(low_low, low_high) or signs_differ(high_low, high_high) { return :right }
   if signs_differ(low_low, high_low) or signs_differ(low_high, high_high) { return :left }
 
-  by_left = max(gap_bits(low_low, high_low), gap_bits(low_high, high_high))
-  by_right = max(gap_bits(low_low, low_high), gap_bits(high_low, high_high))
+  // Rather than divide each width by its own count, this multiplies it by the other's.
+  by_left =
+    max(gap_bits(low_low, high_low, right_inputs), gap_bits(low_high, high_high, right_inputs))
+  by_right =
+    max(gap_bits(low_low, low_high, left_inputs), gap_bits(high_low, high_high, left_inputs))
   if by_left >= by_right { :left } else { :right }
 }
 
 fn signs_differ(a: Point, b: Point) -> Bool { a.bottom.sign() != b.bottom.sign() }
 
-// Returns the base 2 logarithm of the distance between two points, to within 2.
-fn gap_bits(a: Point, b: Point) -> Int {
-  gap = a.gap_to(b)
+// Returns the base 2 logarithm of `scale` times the distance between two points, to within 2.
+fn gap_bits(a: Point, b: Point, scale: Size) -> Int {
+  gap = a.gap_to(b).mul_int(scale)
   if gap.is_zero() { return Int.min_value() }
   gap.magnitude.bit_length() - a.bottom.magnitude.bit_length() - b.bottom.magnitude.bit_length()
 }

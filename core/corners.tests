@@ -38,7 +38,7 @@ test "a range with no limit still has a value" {
 }
 
 fn side_to_read(left: Range, operator: Operator, right: Range) -> Side {
-  corners(left, operator, right).wider_side()
+  corners(left, operator, right).wider_side(1, 1)
 }
 
 test side_to_read {
@@ -49,4 +49,11 @@ test side_to_read {
   between(1, 2), :div, exactly(5)          => :left
   between(1, 2), :add, Range.anywhere()    => :right
   between(-100, 100), :div, between(-1, 1) => :right
+}
+
+test "an operand's width is shared among its inputs" {
+  sum = corners(between(0, 16), :add, between(0, 1))
+  expect sum.wider_side(left_inputs: 4, right_inputs: 1) == :left
+  expect sum.wider_side(left_inputs: 64, right_inputs: 1) == :right
+  expect sum.wider_side(left_inputs: 64, right_inputs: 64) == :left
 }

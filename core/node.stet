@@ -17,7 +17,8 @@ pub type Node { pub readonly range: Range, feed: Feed }
 // Where a node learns more from. An operation that's exact or undefined needs nothing.
 type Feed = nothing | source(Source) | operation(Operation)
 
-type Operation { form: Form, left: Node, right: Node, to_read: Side }
+// `inputs` counts the inputs under it that can still be read.
+type Operation { form: Form, left: Node, right: Node, to_read: Side, inputs: Size }
 
 // There's an input term to read, unless the range is final.
 spec fn Node.is_ready(self) -> Bool {
@@ -196,7 +197,7 @@ pub fn Node.combine(take left: Node, operator: Operator, take right: Node) -> No
     }
   }
 
-  var operation = Operation { form: Form.of(operator), left, right, to_read: :left }
+  var operation = Operation { form: Form.of(operator), left, right, to_read: :left, inputs: 0 }
 
   spec start = operation
   range = operation.catch_up()
@@ -209,6 +210,16 @@ pub fn Node.combine(take left: Node, operator: Operator, take right: Node) -> No
 
   node
 }
+
+fn Node.inputs(self) -> Size {
+  match @feed {
+    :nothing => 0
+    :source(_) => 1
+    :operation(operation) => operation.inputs
+  }
+}
+
+fn Operation.count_inputs(self) -> Size { @left.inputs() + @right.inputs() }
 
 // Returns the next term if it's certain, and moves on to the tail after it. It reads nothing.
 pub fn Node.take_term(edit self) -> Integer? {
@@ -379,12 +390,13 @@ fn Operation.catch_up(edit self) -> Range {
 
   if @left.range is :undefined or @right.range is :undefined { return :undefined }
 
+  @inputs = @count_inputs()
   corners = Corners.of(@form, @left.range, @right.range) else {
     @to_read = if @left.range is :doubtful { :left } else { :right }
     return :doubtful
   }
 
-  @to_read = corners.wider_side()
+  @to_read = corners.wider_side(@left.inputs(), @right.inputs())
   range = corners.range()
   prove every value: Pair, depth: Int {
     if @may_be(value, depth) { range.describes(value) }

@@ -1,5 +1,5 @@
 import confrac { DivisionByZero, Limit, Number, Ratio, Unsettled }
-import ./helpers { e, root_two }
+import ./helpers { e, root_two, root_two_up_to }
 
 fn pi() -> Number { Number.finite([3, 7, 15, 1, 292, 1, 1, 1, 2]) }
 
@@ -117,4 +117,9 @@ test "it's only unsettled if the bounds allow two answers" (
   } else if first.outcome is :unsettled {
     expect number.best_ratio(denominator, numerator, work_limit: 1) fails Unsettled { .. }
   }
+}
+
+test "a large work limit costs nothing once the answer is certain" {
+  root = root_two_up_to(100)
+  expect root.mul(root).best_ratio(1000, work_limit: 1_000_000_000) == Ratio(2, 1)
 }

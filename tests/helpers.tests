@@ -2,6 +2,14 @@ import confrac { Number, Progression, Step }
 
 pub fn root_two() -> Number { Number.repeating([1], [2]) }
 
+fn twos_up_to(position: Int, last: Int) -> confrac.Term {
+  if position > last { panic("term {position} wasn't needed") }
+  2
+}
+
+// The square root of 2, which panics if it's asked for a term after the one at this position.
+pub fn root_two_up_to(last: Int) -> Number { Number.from_rule(1, twos_up_to(_, last)) }
+
 pub fn e() -> Number {
   one = Progression { first: 1 }
   Number.patterned([2], [one, Progression { first: 2, step: 2 }, one])

@@ -1,6 +1,6 @@
 // Numbers by themselves, with no arithmetic.
 import confrac { Number, Ratio }
-import ./helpers { e, outcomes, ratios, root_two, steps }
+import ./helpers { e, outcomes, ratios, root_two, root_two_up_to, steps }
 
 expect outcomes(Number.whole(-7), 3) == "-7 . ."
 expect outcomes(Number.ratio(415, 93), 5) == "4 2 6 7 ."
@@ -41,13 +41,8 @@ fn square(position: Int) -> confrac.Term { position * position }
 
 expect outcomes(Number.from_rule(-5, square), 5) == "-5 1 4 9 16"
 
-fn twos_up_to(position: Int, last: Int) -> confrac.Term {
-  if position > last { panic("term {position} wasn't needed") }
-  2
-}
-
 test "a rule is only asked for the terms that are needed" {
   // Four terms put it between 24/17 and 17/12, so a third more is between 89/51 and 7/4.
-  number = Number.from_rule(1, twos_up_to(_, 3)).add(Number.ratio(1, 3))
+  number = root_two_up_to(3).add(Number.ratio(1, 3))
   expect outcomes(number, 4) == "1 1 2 1"
 }

@@ -123,3 +123,50 @@ test "a large work limit costs nothing once the answer is certain" {
   root = root_two_up_to(100)
   expect root.mul(root).best_ratio(1000, work_limit: 1_000_000_000) == Ratio(2, 1)
 }
+
+fn best_for_end(end: Ratio, denominator: Int, numerator: Int) -> Ratio {
+  top = end.numerator.to_int() else panic("a few terms make a small numerator")
+  bottom = end.denominator.to_int() else panic("a few terms make a small denominator")
+  best_by_search(top, bottom, denominator, numerator)
+}
+
+// Reads a term at a time, until both ends of the bounds have the same best ratio. Returns that and
+// the number of reads, or none if the value is at or very near a tie.
+fn best_by_reading(number: Number, denominator: Int, numerator: Int) -> (Ratio, Int)? {
+  var rest = number.expand()
+  while rest.terms_read < 20 {
+    step = rest.step(work_limit: 1)
+    rest = step.rest
+    (low, high) = match step.bounds {
+      :exactly(value) => (value, value)
+      :between(low, high) => (low, high)
+      :unbounded => continue
+    }
+
+    best = best_for_end(low, denominator, numerator)
+    if best == best_for_end(high, denominator, numerator) { return (best, rest.terms_read) }
+  }
+
+  none
+}
+
+type Square = Int where 1 <= it <= 8
+type AmpleLimit = Size where it >= 20
+
+// If the square is 2 or 8, the value is a fraction whose last term never settles.
+fn scaled_root(root: Number, square: Square, sixtieths: Sixtieths) -> Number {
+  root.mul(Number.sqrt(square)).mul(Number.ratio(sixtieths, 60))
+}
+
+test "it reads about as much as its answer needs, whatever the work limit" (
+  square: Square,
+  sixtieths: Sixtieths,
+  denominator: Teeth,
+  numerator: Teeth,
+  work_limit: AmpleLimit,
+) {
+  plain = scaled_root(root_two(), square, sixtieths)
+  (best, needed) = best_by_reading(plain, denominator, numerator) else return
+  watched = scaled_root(root_two_up_to(2 * needed), square, sixtieths)
+  expect watched.best_ratio(denominator, numerator, work_limit) == best
+}

@@ -297,10 +297,10 @@ pub fn Number.best_ratio(
     any depth: Size { not @may_divide_by_zero(depth) }
   }
 
-  // Every step gets the work limit, and it only gives up after one has used all of that.
-  claim before Expansion.step(_, limit) { limit == work_limit }
+  // Every term gets the work limit, and it only gives up after one has used all of that.
+  claim before step_toward_best(_, _, limit) { limit == work_limit }
   claim if fails Unsettled(_) {
-    last Expansion.step returned Step { outcome: :unsettled, .. }
+    last step_toward_best returned Step { outcome: :unsettled, .. }
   }
 
   limits = Limits { top: max_numerator, bottom: max_denominator }
@@ -316,7 +316,7 @@ pub fn Number.best_ratio(
       if @may_divide_by_zero(depth) and depth >= rest.terms_read { rest.may_divide_by_zero(depth) }
     }
 
-    step = rest.step(work_limit)
+    step = step_toward_best(rest, limits, work_limit)
     prove @is_within(step.bounds, step.rest.terms_read)
     if step.bounds.best_ratio(limits) is some(best) {
       prove @has_best(best.value(), limits, step.rest.terms_read)
@@ -325,6 +325,65 @@ pub fn Number.best_ratio(
     }
 
     if step.outcome is :unsettled { fail Unsettled { bounds: step.bounds } }
+    rest = step.rest
+  }
+}
+
+// Takes a step, but cuts it short if the bounds settle the best ratio first. A term that never
+// settles would use the whole work limit.
+fn step_toward_best(start: Expansion, limits: Limits, work_limit: Size) -> Step
+    fails DivisionByZero {
+  claim if succeeds {
+    start.terms_read <= result.rest.terms_read <= start.terms_read + work_limit
+      and result.bounds.are_in_order()
+  }
+
+  claim if succeeds and result.outcome is :unsettled and result.bounds.best_ratio(limits) is none {
+    result.rest.terms_read == start.terms_read + work_limit
+  }
+
+  claim if succeeds {
+    every value: Pair, tail: Pair, depth: Size {
+      if start.may_be(value, tail, depth) and depth >= result.rest.terms_read {
+        result.rest.follows(result.outcome, value, tail, depth) and result.bounds.holds(value)
+      }
+    }
+  }
+
+  claim if succeeds {
+    every depth: Size {
+      if start.may_divide_by_zero(depth) and depth >= result.rest.terms_read {
+        result.bounds is :unbounded and result.rest.may_divide_by_zero(depth)
+      }
+    }
+  }
+
+  claim if fails {
+    any read: Size { read >= start.terms_read and start.has_no_value(read) }
+  }
+
+  var rest = start, work_left = work_limit
+  loop {
+    invariant rest.terms_read + work_left == start.terms_read + work_limit
+      and work_left <= work_limit
+    invariant every value: Pair, tail: Pair, depth: Size {
+      if start.may_be(value, tail, depth) and depth >= rest.terms_read {
+        rest.may_be(value, tail, depth)
+      }
+    }
+
+    invariant every depth: Size {
+      if start.may_divide_by_zero(depth) and depth >= rest.terms_read {
+        rest.may_divide_by_zero(depth)
+      }
+    }
+
+    // Looking at the bounds costs more than a read, so it's only done as the reads double.
+    work = min(rest.terms_read + 1, work_left)
+    step = rest.step(work)
+    work_left -= work
+    if step.outcome is not :unsettled or work_left == 0 { return step }
+    if step.bounds.best_ratio(limits) is not none { return step }
     rest = step.rest
   }
 }

@@ -4,6 +4,7 @@ import ./bounds { Bounds }
 import ./core/convergents { Convergents, term_improves }
 import ./core/node { Node }
 import ./core/pair { Pair, neighbor_is_reduced }
+import ./core/source { Source }
 import ./ratio { DivisionByZero, Ratio }
 
 // How many input terms a step may read, unless its caller says otherwise.
@@ -112,6 +113,12 @@ pub fn Expansion.step(self, work_limit: Size = default_work_limit) -> Step fails
     @terms_read <= result.rest.terms_read <= @terms_read + work_limit
   }
 
+  // That count is of every term that an input is asked for.
+  claim Source.read.calls.size <= work_limit
+  claim if succeeds {
+    Source.read.calls.size == result.rest.terms_read - @terms_read
+  }
+
   claim if succeeds and result.outcome is :unsettled {
     result.rest.terms_read == @terms_read + work_limit and result.rest.is_in_doubt()
   }
@@ -203,6 +210,8 @@ fn Expansion.bounds(self) -> Bounds {
 
 fn Expansion.advance(edit self, work_limit: Size) -> Outcome fails DivisionByZero {
   claim old @terms_read <= @terms_read <= old @terms_read + work_limit
+  claim Source.read.calls.size <= work_limit
+  claim Source.read.calls.size == @terms_read - old @terms_read
   claim if succeeds { @has_given(result, old self) }
   claim if succeeds and result is :unsettled { @tail.is_in_doubt() }
   claim if succeeds and result is :finished { @tail.range.has_ended() }
@@ -224,6 +233,7 @@ fn Expansion.advance(edit self, work_limit: Size) -> Outcome fails DivisionByZer
   var work_left = work_limit
   loop {
     invariant @terms_read + work_left == old @terms_read + work_limit and work_left <= work_limit
+    invariant Source.read.calls.size == @terms_read - old @terms_read
     invariant @given == old @given
     invariant @terms_read > old @terms_read or @weight() == (old self).weight()
     invariant if (old self).is_finite() { @has_progressed(:unsettled, old self) }
@@ -282,6 +292,7 @@ fn Expansion.read(edit self) {
   proved require @tail.is_in_doubt() and not @tail.range.is_final()
   claim if (old self).is_finite() { @is_finite() and @unread() < (old self).unread() }
   claim @terms_read == old @terms_read + 1 and @given == old @given
+  claim Source.read.calls.size == 1
   claim every value: Pair, tail: Pair, depth: Size {
     if (old self).may_be(value, tail, depth)
         and not (old @tail).is_waiting()

@@ -264,6 +264,7 @@ pub fn Node.take_term(edit self) -> Integer? {
 // Reads exactly one input term. Any certain terms have to be taken first.
 pub fn Node.read(edit self) {
   proved require not @range.is_final()
+  claim Source.read.calls.size == 1
   claim if (old self).is_finite() { @is_finite() and @unread() < (old self).unread() }
   claim every value: Pair, depth: Int {
     if depth > 0 and (old self).may_be(value, depth) and not (old self).is_waiting() {
@@ -310,6 +311,7 @@ pub fn Node.read(edit self) {
 
 fn Operation.read(edit self) {
   proved require @can_read()
+  claim Source.read.calls.size == 1
   claim if (old self).is_finite() { @is_finite() and @unread() < (old self).unread() }
   claim every value: Pair, depth: Int {
     if depth > 0

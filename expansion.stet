@@ -59,6 +59,13 @@ internal spec fn Expansion.may_divide_by_zero(self, depth: Int) -> Bool {
 
 internal spec fn Expansion.is_in_doubt(self) -> Bool { @tail.is_in_doubt() }
 
+// The terms read so far allow a division by zero, or values with no limit on one side.
+spec fn Expansion.lacks_limit(self) -> Bool {
+  not @tail.range.is_known()
+    or @value_with(@tail.range.low()).bottom == 0
+    or @value_with(@tail.range.high()).bottom == 0
+}
+
 // The terms so far and then this tail make this value.
 internal spec fn Expansion.value_with(self, tail: Pair) -> Pair { @given.value_with(tail) }
 
@@ -138,6 +145,16 @@ pub fn Expansion.step(self, work_limit: Size = default_work_limit) -> Step fails
 
   claim if succeeds { result.bounds.are_in_order() }
 
+  // `:unbounded` holds every value, so this says when it may be given.
+  claim if succeeds and result.bounds is :unbounded { result.rest.lacks_limit() }
+  claim if succeeds and result.outcome is :term(_) {
+    every value: Pair, tail: Pair, depth: Size {
+      if @may_be(value, tail, depth) and depth >= result.rest.terms_read {
+        result.bounds is not :unbounded
+      }
+    }
+  }
+
   // A division by zero gives no term, no ratio and no bounds.
   claim if succeeds {
     every depth: Size {
@@ -199,7 +216,7 @@ pub fn Expansion.step(self, work_limit: Size = default_work_limit) -> Step fails
 
 fn Expansion.bounds(self) -> Bounds {
   claim result.are_in_order()
-  claim @tail.range.is_known() or result is :unbounded
+  claim (result is :unbounded) == @lacks_limit()
   claim if @tail.range.has_ended() and @ratio().bottom != 0 { result is :exactly(_) }
   claim every value: Pair, tail: Pair, depth: Size {
     if @may_be(value, tail, depth) { result.holds(value) }
@@ -215,6 +232,7 @@ fn Expansion.advance(edit self, work_limit: Size) -> Outcome fails DivisionByZer
   claim if succeeds { @has_given(result, old self) }
   claim if succeeds and result is :unsettled { @tail.is_in_doubt() }
   claim if succeeds and result is :finished { @tail.range.has_ended() }
+  claim if succeeds and result is :term(_) { @tail.range.is_positive() }
   claim if succeeds and (old self).is_finite() { @has_progressed(result, old self) }
   claim if succeeds and result is :unsettled { @terms_read == old @terms_read + work_limit }
   claim if fails { (old self).has_no_value(@terms_read) }
@@ -267,7 +285,7 @@ fn Expansion.take_term(edit self) -> Integer? {
       and (@tail.range.is_final() or @tail.is_in_doubt())
       and (@tail.range is not :exactly(_) or @tail.range.has_ended())
   } else {
-    @weight() < (old self).weight()
+    @weight() < (old self).weight() and @tail.range.is_positive()
   }
 
   claim every value: Pair, tail: Pair, depth: Size {

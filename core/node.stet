@@ -227,7 +227,7 @@ pub fn Node.take_term(edit self) -> Integer? {
   claim if result is none {
     identical(self, old self)
   } else {
-    @range.weight() < (old @range).weight()
+    @range.weight() < (old @range).weight() and @range.is_positive()
   }
 
   claim @is_finite() == (old self).is_finite() and @unread() == (old self).unread()

@@ -45,6 +45,9 @@ pub spec fn Range.is_valid(self) -> Bool {
   }
 }
 
+// The range is valid, and both its ends are above zero.
+pub spec fn Range.is_positive(self) -> Bool { @is_valid() and @low().top > 0 and @high().top > 0 }
+
 // The range runs from one whole number to the next.
 pub spec fn Range.is_unit(self) -> Bool {
   @low().bottom == 1 and @high() == Pair { top: @low().top + 1, bottom: 1 }
@@ -144,7 +147,7 @@ pub fn Range.take_term(edit self) -> Integer? {
   }
 
   claim if result is not none and (old self).is_valid() {
-    @is_valid() and @weight() < (old self).weight()
+    @is_positive() and @weight() < (old self).weight()
   }
 
   claim if result is some(term) {

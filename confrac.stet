@@ -364,6 +364,7 @@ fn step_toward_best(start: Expansion, limits: Limits, work_limit: Size) -> Step
 
   var rest = start, work_left = work_limit
   loop {
+    decreases work_left
     invariant rest.terms_read + work_left == start.terms_read + work_limit
       and work_left <= work_limit
     invariant every value: Pair, tail: Pair, depth: Size {

@@ -29,6 +29,7 @@ proof fn mirrored(limits: Limits, best: Pair, value: Pair) {
   prove every other: Pair {
     if limits.allow(other) { not beats(other, negated(best), negated(value)) }
   } by {
+    // Negating both leaves a distance as it was, for the rival and for the best.
     prove distance(other, negated(value)) == distance(negated(other), value)
     prove distance(negated(best), negated(value)) == distance(best, value)
   }

@@ -62,6 +62,7 @@ proof fn between_before(value: Pair, term: Int, low: Pair, high: Pair) {
   require value.is_between(high.before(term), low.before(term))
   claim value.has_floor(term) and value.after(term).is_between(low, high)
 
+  // Taking the term off keeps the gap to each end, and swaps its side.
   tail = value.after(term)
   prove low.gap_to(tail) == value.gap_to(low.before(term))
   prove tail.gap_to(high) == high.before(term).gap_to(value)

@@ -8,6 +8,17 @@
   A guess from the bounds could be better than the ratio after it, and ratios have to keep improving.
 - **When is a term "certain"?** When the input terms read so far settle it, whatever terms follow.
   An input that's used twice counts as two, so √2 - √2 isn't known to be zero.
+- **Should a zero divisor always be reported?** It may not be while another divisor can't be told
+  from zero. With z = √2 × √2 - 2 and t = [0; 3], 1/z + 1/(t - t) stays unsettled and unbounded, but
+  1/(t - t) + 1/z fails. Reading both sides in turn would find it, and spend more reads on other
+  expressions with a divisor in doubt.
+- **Should `best_ratio` answer from a limit on one side?** It goes by the bounds alone, so it never
+  answers while they're `:unbounded`. One read shows that 1/[0; 2, 2, …] is above 1, and so 1/1 is
+  the best with both limits at 1, but it takes a second. `Bounds` would need a case with one end.
+- **How large may an expression be?** SPEC.md gives no size, and none is refused. A number that's
+  used twice is copied, so a recurrence on earlier results grows exponentially, and a very deep
+  expression runs out of memory or stack (README.md, Speed). Sharing those parts would take a
+  different design, and a limit on size would refuse some work that can be done today.
 
 ## Rules that must always hold
 1. A term that I'm given is the true next term of my number, so it's never taken back.
@@ -28,9 +39,5 @@
 - A work limit of 0 reads nothing, and still gives a term that's already certain.
 - Zero times a division by zero, and one over it, are still divisions by zero. So zero times a number
   reads nothing, except to see that the divisors in it aren't zero.
-- A zero divisor may go unreported while another divisor can't be told from zero. The result is then
-  unsettled and unbounded.
 - In `best_ratio`, a tie goes to the smaller denominator, and then to the ratio nearer zero. The
-  limit on the numerator ignores its sign, and the work limit is for each term.
-- `best_ratio` goes by the bounds alone, so it never answers while they're `:unbounded`, even if a
-  limit on the numerator leaves one ratio.
+  limit on the numerator ignores its sign.

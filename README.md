@@ -72,13 +72,20 @@ zero, such as √2 × √2 - 2, leaves the result unsettled and unbounded.
 `number.best_ratio(max_denominator, max_numerator)` returns the closest of all the ratios within
 those limits, and the second is optional. It needs only the bounds, so it gives 2/1 for √2 × √2. If
 the bounds still allow more than one at the work limit, it fails with `Unsettled`, which has them.
+That can't be resumed, but you can pass a larger `work_limit`, which is for each term. It reads at
+most twice what its answer needs, so a large limit costs little unless it can't find one.
 
 ## Speed
 A hundred terms of √2 + √3 take about 2 ms, and 3,000 take a second. Twenty terms of a sum of 100
-square roots take two seconds. The work limit counts terms and not time, and each term costs more
-than the last: √2 × √2 takes 6 ms to read 1,000 terms, and 6 s to read 20,000. A number that's used
-twice is worked out twice. Nesting is slow too, with ten terms taking 0.05 s at 1,000 operations deep
-and 4 s at 10,000.
+square roots take under a second. The work limit counts terms and not time, and each term costs more
+than the last: √2 × √2 takes 6 ms to read 1,000 terms, and 6 s to read 20,000.
+
+A number that's used twice is copied and worked out twice, unless it's made only of ratios. So each
+`x = x.add(x)` doubles the size, and after 14 of them a term takes over half a minute.
+
+Nesting is slow too, so combine many numbers in pairs, and then the pairs. The first term of 400
+roots takes 0.05 s that way, and 3 s as a running total. Adding 1/3 to a root 10,000 times takes a
+second, and 40,000 times takes 360 MB. Somewhere past 200,000 deep, a step panics for lack of stack.
 
 ## What's proved
 The proofs are about fractions. They hold for every fraction that agrees with enough of the inputs'
@@ -94,11 +101,13 @@ That last step, to an irrational value itself, isn't checked by the prover.
 
 **Steps,** for any expression, and any run of steps and work limits (proved.stet, expansion.stet)
 - Every term that's given is the value's next term, so none is ever taken back.
-- The bounds contain the value.
+- The bounds contain the value. They're only `:unbounded` while the terms read allow a division by
+  zero or set no limit on one side, and never on a step that gives a term.
 - The ratio is the value of the terms so far, in lowest terms, and closer than the one before.
 - `:finished` is only said when no terms are left, and `DivisionByZero` only if there's no value.
 - A division by zero never gives a term, a ratio or bounds.
-- A step makes no more reads than its work limit, and is only unsettled when it has made them all.
+- A step reads no more input terms than its work limit, and is only unsettled when it has read that
+  many. `terms_read` counts them all.
 - A step only reads, or is unsettled, while the input terms so far allow two different next terms
   or a division by zero. An input that's used twice counts as two.
 - If the inputs are fractions and finite lists, stepping with a work limit of 1 or more comes to an
@@ -107,8 +116,8 @@ That last step, to an irrational value itself, isn't checked by the prover.
 **`best_ratio`** (confrac.stet)
 - Its answer is within the limits, and no ratio within them is closer or wins a tie.
 - It gives no answer for a division by zero, and reports one only if there's no value.
-- It passes its work limit to every step. It only gives up after an unsettled one, and then its
-  bounds are true, and are either `:unbounded` or hold two values with different best ratios.
+- It keeps to its work limit for each term. It only gives up when one has used all of that, and then
+  its bounds are true, and are either `:unbounded` or hold two values with different best ratios.
 
 ## What's checked at run time
 The proofs cover the calls that return, and rely on the claims of `big`. These are checked on every
@@ -121,9 +130,10 @@ Running out of stack on a very deep expression, or out of memory, isn't ruled ou
 
 ## What's only tested
 Most of these are compared with schoolbook fractions on generated expressions (tests/model.tests).
-- With endless inputs, the bounds close in and never widen, and a step that gives a term has bounds.
+- With endless inputs, the bounds close in and never widen.
+- They close in about as fast as if every input were read in turn (tests/reading.tests).
 - Resuming in small steps gives what one large step does.
 - The bounds' ends, and a `Ratio` that you make, are in lowest terms.
-- `best_ratio` comes to an end.
+- `best_ratio` comes to an end, and reads at most twice what its answer needs.
 - The default work limit is 1,000, and a rule is only asked for the terms that are read.
 - Which `InvalidTerms` a call fails with, the messages and `to_float`.

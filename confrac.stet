@@ -298,7 +298,10 @@ pub fn Number.best_ratio(
   }
 
   // Every term gets the work limit, and it only gives up after one has used all of that.
-  claim before step_toward_best(_, _, limit) { limit == work_limit }
+  claim before step_toward_best(_, _, limit) {
+    limit == work_limit and step_toward_best never returned Step { outcome: :unsettled, .. }
+  }
+
   claim if fails Unsettled(_) {
     last step_toward_best returned Step { outcome: :unsettled, .. }
   }

@@ -1,24 +1,7 @@
 # Notes
 
 ## Open questions
-- **Does the work limit apply to finite inputs?** SPEC.md promises their exact answer, and also that
-  terms are read only as needed. The limit applies: a long list of terms may take several steps to
-  settle one term, and resuming always reaches the exact answer.
-- **Which ratio does an unsettled step return?** The last one given, or none before the first term.
-  A guess from the bounds could be better than the ratio after it, and ratios have to keep improving.
-- **When is a term "certain"?** When the input terms read so far settle it, whatever terms follow.
-  An input that's used twice counts as two, so √2 - √2 isn't known to be zero.
-- **Should a zero divisor always be reported?** It may not be while another divisor can't be told
-  from zero. With z = √2 × √2 - 2 and t = [0; 3], 1/z + 1/(t - t) stays unsettled and unbounded, but
-  1/(t - t) + 1/z fails. Reading both sides in turn would find it, and spend more reads on other
-  expressions with a divisor in doubt.
-- **Should `best_ratio` answer from a limit on one side?** It goes by the bounds alone, so it never
-  answers while they're `:unbounded`. One read shows that 1/[0; 2, 2, …] is above 1, and so 1/1 is
-  the best with both limits at 1, but it takes a second. `Bounds` would need a case with one end.
-- **How large may an expression be?** SPEC.md gives no size, and none is refused. A number that's
-  used twice is copied, so a recurrence on earlier results grows exponentially, and a very deep
-  expression runs out of memory or stack (README.md, Speed). Sharing those parts would take a
-  different design, and a limit on size would refuse some work that can be done today.
+None.
 
 ## Rules that must always hold
 1. A term that I'm given is the true next term of my number, so it's never taken back.
@@ -28,9 +11,24 @@
 5. A step stays within its work limit. If that isn't enough, it says so and gives its bounds, and I
    can resume it and lose nothing.
 6. Each new ratio is in lowest terms, and closer to the true value than the one before.
-7. A division by zero never gives me a term, a ratio or bounds.
+7. A division by zero never gives me a term, a ratio, bounds or a train.
+8. A train that I'm given can be built from the gears that I allowed, and no other such train is
+   closer to the true value or wins the tie.
+9. A train's ratio is the ratio of its gears, and the bounds on its error contain the true error.
 
 ## Other rules
+- The work limit applies to finite inputs too. A long list of terms may take several steps to settle
+  one term, and resuming always reaches the exact answer.
+- An unsettled step returns the last ratio that was given, or none before the first term.
+- A term is certain when the input terms read so far settle it, whatever terms follow. An input
+  that's used twice counts as two, so √2 - √2 isn't known to be zero.
+- A zero divisor may go unreported while another divisor can't be told from zero. With
+  z = √2 × √2 - 2 and t = [0; 3], 1/z + 1/(t - t) stays unsettled and unbounded, but 1/(t - t) + 1/z
+  fails.
+- `best_ratio` goes by the bounds alone, so it never answers while they're `:unbounded`, even if a
+  limit on one side would settle it.
+- No expression is refused for its size. A number that's used twice is copied, and a very deep
+  expression runs out of memory or stack.
 - A list that ends in 1 is read in its shorter form, so [4, 2, 1] gives the terms 4, 3. A result
   never ends in 1 either, unless that's its only term.
 - A negative number has a negative whole part and positive terms after it: -1/3 is [-1, 1, 2].
@@ -41,3 +39,16 @@
   reads nothing, except to see that the divisors in it aren't zero.
 - In `best_ratio`, a tie goes to the smaller denominator, and then to the ratio nearer zero. The
   limit on the numerator ignores its sign.
+- A train has 1 to 3 stages, and each gear has 1 to 1,000 teeth. A range has at most 256 sizes, which
+  may each be used any number of times. A box has at most 50 gears and at least two for each stage,
+  and each may be used once. Any other request is refused before a term is read.
+- A tie between trains goes to the fewest teeth in all, then to the smaller ratio, then to the
+  smaller drivers, and then to the smaller driven gears, compared in rising order.
+- A train's smallest driver meshes with its smallest driven gear, and so on upward.
+- A train's error is its ratio minus the true value. It's exact with finite inputs, and otherwise
+  exact or within bounds that are at most 1/10^15 apart. If a term uses up the work limit before the
+  train and that error are both settled, the request fails as unsettled.
+- So a train for finite inputs is unsettled until their exact value is reached, however close the
+  bounds are. A part that's exact as soon as it's made, such as √4 or 0 × √2, counts as finite.
+- A request for a train with several faults is refused for the first of these: the stages, a tooth
+  count, and then the range's order or size, or the box's size.

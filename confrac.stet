@@ -15,6 +15,7 @@ import ./core/source { Rule, Source, root_is_enclosed }
 import ./core/surd { Surd }
 import ./expansion { default_work_limit }
 import ./ratio
+import ./reader { Look, Reader }
 
 pub type Bounds = bounds.Bounds
 pub type DivisionByZero = ratio.DivisionByZero
@@ -263,6 +264,19 @@ spec fn Number.is_within(self, bounds: Bounds, depth: Int) -> Bool {
   }
 }
 
+// The reader has lost none of the number's values, nor a division by zero.
+spec fn Number.is_read_by(self, reader: Reader) -> Bool {
+  keeps_values = every value: Pair, depth: Size {
+    if @may_be(value, depth) and depth >= reader.terms_read() { reader.may_be(value, depth) }
+  }
+
+  keeps_values and every depth: Size {
+    if @may_divide_by_zero(depth) and depth >= reader.terms_read() {
+      reader.may_divide_by_zero(depth)
+    }
+  }
+}
+
 spec fn Number.has_best(self, ratio: Pair, limits: Limits, depth: Int) -> Bool {
   every value: Pair {
     if @may_be(value, depth) { limits.have_best(ratio, value) }
@@ -298,96 +312,23 @@ pub fn Number.best_ratio(
   }
 
   // Every term gets the work limit, and it only gives up after one has used all of that.
-  claim before step_toward_best(_, _, limit) {
-    limit == work_limit and step_toward_best never returned Step { outcome: :unsettled, .. }
-  }
-
-  claim if fails Unsettled(_) {
-    last step_toward_best returned Step { outcome: :unsettled, .. }
-  }
+  claim before Reader.new(_, limit) { limit == work_limit and Reader.new never called }
+  claim before Reader.look(_) { Reader.look never returned Look { is_last: true, .. } }
+  claim if fails Unsettled(_) { last Reader.look returned Look { is_last: true, .. } }
 
   limits = Limits { top: max_numerator, bottom: max_denominator }
-  var rest = @expand()
+  var reader = Reader.new(@expand(), work_limit)
   loop {
-    invariant every value: Pair, depth: Size {
-      if @may_be(value, depth) and depth >= rest.terms_read {
-        any tail: Pair { rest.may_be(value, tail, depth) }
-      }
-    }
+    invariant @is_read_by(reader)
 
-    invariant every depth: Size {
-      if @may_divide_by_zero(depth) and depth >= rest.terms_read { rest.may_divide_by_zero(depth) }
-    }
-
-    step = step_toward_best(rest, limits, work_limit)
-    prove @is_within(step.bounds, step.rest.terms_read)
-    if step.bounds.best_ratio(limits) is some(best) {
-      prove @has_best(best.value(), limits, step.rest.terms_read)
-      prove not @may_divide_by_zero(step.rest.terms_read)
+    look = reader.look()
+    prove @is_within(look.bounds, reader.terms_read())
+    if look.bounds.best_ratio(limits) is some(best) {
+      prove @has_best(best.value(), limits, reader.terms_read())
+      prove not @may_divide_by_zero(reader.terms_read())
       return best
     }
 
-    if step.outcome is :unsettled { fail Unsettled { bounds: step.bounds } }
-    rest = step.rest
-  }
-}
-
-// Takes a step, but cuts it short if the bounds settle the best ratio first. A term that never
-// settles would use the whole work limit.
-fn step_toward_best(start: Expansion, limits: Limits, work_limit: Size) -> Step
-    fails DivisionByZero {
-  claim if succeeds {
-    start.terms_read <= result.rest.terms_read <= start.terms_read + work_limit
-      and result.bounds.are_in_order()
-  }
-
-  claim if succeeds and result.outcome is :unsettled and result.bounds.best_ratio(limits) is none {
-    result.rest.terms_read == start.terms_read + work_limit
-  }
-
-  claim if succeeds {
-    every value: Pair, tail: Pair, depth: Size {
-      if start.may_be(value, tail, depth) and depth >= result.rest.terms_read {
-        result.rest.follows(result.outcome, value, tail, depth) and result.bounds.holds(value)
-      }
-    }
-  }
-
-  claim if succeeds {
-    every depth: Size {
-      if start.may_divide_by_zero(depth) and depth >= result.rest.terms_read {
-        result.bounds is :unbounded and result.rest.may_divide_by_zero(depth)
-      }
-    }
-  }
-
-  claim if fails {
-    any read: Size { read >= start.terms_read and start.has_no_value(read) }
-  }
-
-  var rest = start, work_left = work_limit
-  loop {
-    decreases work_left
-    invariant rest.terms_read + work_left == start.terms_read + work_limit
-      and work_left <= work_limit
-    invariant every value: Pair, tail: Pair, depth: Size {
-      if start.may_be(value, tail, depth) and depth >= rest.terms_read {
-        rest.may_be(value, tail, depth)
-      }
-    }
-
-    invariant every depth: Size {
-      if start.may_divide_by_zero(depth) and depth >= rest.terms_read {
-        rest.may_divide_by_zero(depth)
-      }
-    }
-
-    // Looking at the bounds costs more than a read, so it's only done as the reads double.
-    work = min(rest.terms_read + 1, work_left)
-    step = rest.step(work)
-    work_left -= work
-    if step.outcome is not :unsettled or work_left == 0 { return step }
-    if step.bounds.best_ratio(limits) is not none { return step }
-    rest = step.rest
+    if look.is_last { fail Unsettled { bounds: look.bounds } }
   }
 }

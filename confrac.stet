@@ -8,6 +8,7 @@ pub module
 import ./bounds
 import ./core/closest { Limits }
 import ./core/form { Operator }
+import ./core/gears
 import ./core/node { Node }
 import ./core/pair { Pair }
 import ./core/pattern { Pattern, are_positive_after_first, is_valid_cycle, term_of }
@@ -20,6 +21,8 @@ import ./reader { Look, Reader }
 pub type Bounds = bounds.Bounds
 pub type DivisionByZero = ratio.DivisionByZero
 pub type Expansion = expansion.Expansion
+pub type Gears = gears.Gears
+pub type InvalidRequest = gears.InvalidRequest
 pub type InvalidTerms = pattern.InvalidTerms
 pub type Limit = closest.Limit
 pub type Outcome = expansion.Outcome

@@ -60,3 +60,23 @@ fn check_teeth(gears: [Int]) fails InvalidRequest {
     fail :tooth_count(teeth)
   }
 }
+
+// There are enough gears to use all of these at once.
+pub spec fn Gears.supply(self, used: [Int]) -> Bool {
+  every teeth in used {
+    match self {
+      :range(least, most) => least <= teeth <= most
+      :box(gears) => used.count_of(teeth) <= gears.count_of(teeth)
+    }
+  }
+}
+
+pub fn Gears.can_supply(self, used: [Int]) -> Bool {
+  claim result == @supply(used)
+
+  match self {
+    :range(least, most) => used.all(teeth => least <= teeth <= most)
+    :box(gears) =>
+      used.all(teeth => used.count(gear => gear == teeth) <= gears.count(gear => gear == teeth))
+  }
+}

@@ -168,7 +168,7 @@ fn times_within(limit: Limit, step: Integer, start: Integer) -> Integer? {
 }
 
 // Either candidate may be infinite, and is then the farther one.
-fn is_closer(a: Point, b: Point, target: Point) -> Bool {
+pub fn is_closer(a: Point, b: Point, target: Point) -> Bool {
   claim result == a.value().is_closer(b.value(), target.value())
 
   a.gap_to(target).abs().mul(b.bottom).compare(b.gap_to(target).abs().mul(a.bottom)) < 0

@@ -42,6 +42,12 @@ fn Catalog.nearest(self, cut: Cut, side: Side) -> Pairing? {
   best
 }
 
+pub fn Neighbors.surround(self, value: Point) -> Bool {
+  if @below is some(below) and below.point().gap_to(value).sign() < 0 { return false }
+  if @above is some(above) and above.point().gap_to(value).sign() > 0 { return false }
+  true
+}
+
 pub fn Neighbors.closest(self, value: Point) -> Pairing {
   below = @below else return (@above else panic("a request that's allowed has a train"))
   if @above is some(above) and above.beats(below, value) { above } else { below }

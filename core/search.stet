@@ -1,0 +1,37 @@
+// Finds the best train for a value that's known exactly, or only by its bounds.
+import ./catalog { Catalog, Neighbors }
+import ./closest { is_closer }
+import ./gears { Gears }
+import ./pairing { Pairing }
+import ./point { Point }
+
+// A pass through the catalog is slow, and bounds that close in on a tie stay between the same two
+// trains, so the latest two are kept.
+pub type Search { catalog: Catalog, latest: Neighbors? }
+
+pub fn Search.new(take gears: Gears, stages: Int) -> Search {
+  Search { catalog: Catalog.new(gears, stages), latest: none }
+}
+
+pub fn Search.closest(edit self, value: Point) -> Pairing {
+  neighbors = if @latest is some(kept) and kept.surround(value) {
+    kept
+  } else {
+    @catalog.neighbors(value)
+  }
+
+  @latest = neighbors
+  neighbors.closest(value)
+}
+
+// Returns the train that's best for every value between the ends, or none if they don't share one.
+// The ends are left out, so another train may tie with it there.
+pub fn Search.closest_between(edit self, low: Point, high: Point) -> Pairing? {
+  best = @closest(low.mediant(high))
+  if @is_beaten(best, low) or @is_beaten(best, high) { return none }
+  best
+}
+
+fn Search.is_beaten(edit self, candidate: Pairing, value: Point) -> Bool {
+  is_closer(@closest(value).point(), candidate.point(), value)
+}

@@ -81,6 +81,15 @@ internal fn Bounds.best_ratio(self, limits: Limits) -> Ratio? {
   Ratio.reduce(best) else panic("0/1 is closer than infinity")
 }
 
+// Returns the bounds on the ratio minus the true value.
+internal fn Bounds.subtracted_from(self, ratio: Ratio) -> Bounds {
+  match self {
+    :exactly(exact) => :exactly(ratio.sub(exact))
+    :between(low, high) => :between(ratio.sub(high), ratio.sub(low))
+    :unbounded => :unbounded
+  }
+}
+
 // Returns the bounds of a number that begins with the given terms, and has a tail in this range.
 internal fn Bounds.of(given: Convergents, tail: Range) -> Bounds {
   claim (result is :unbounded)

@@ -12,11 +12,13 @@ import ./core/gears
 import ./core/node { Node }
 import ./core/pair { Pair }
 import ./core/pattern { Pattern, are_positive_after_first, is_valid_cycle, term_of }
+import ./core/search { Search }
 import ./core/source { Rule, Source, root_is_enclosed }
 import ./core/surd { Surd }
 import ./expansion { default_work_limit }
 import ./ratio
 import ./reader { Look, Reader }
+import ./train
 
 pub type Bounds = bounds.Bounds
 pub type DivisionByZero = ratio.DivisionByZero
@@ -28,8 +30,10 @@ pub type Limit = closest.Limit
 pub type Outcome = expansion.Outcome
 pub type Progression = pattern.Progression
 pub type Ratio = ratio.Ratio
+pub type Stage = train.Stage
 pub type Step = expansion.Step
 pub type Term = source.Term
+pub type Train = train.Train
 
 pub data NegativeSquare {}
 
@@ -37,7 +41,8 @@ pub NegativeSquare is Shown {
   fn text(self) -> Text { "a negative number has no square root" }
 }
 
-// The work limit was reached while more than one ratio could still be the best.
+// The work limit was reached while more than one ratio or train could still be the best, or before
+// a train's error was settled.
 pub data Unsettled { bounds: Bounds }
 
 pub Unsettled is Shown {
@@ -332,6 +337,25 @@ pub fn Number.best_ratio(
       return best
     }
 
+    if look.is_last { fail Unsettled { bounds: look.bounds } }
+  }
+}
+
+// Returns the train whose ratio is closest to this number, of all those that have this many stages
+// and can be built from the gears. A tie goes to the fewest teeth in all, then to the smaller
+// ratio, the smaller drivers and the smaller driven gears. `work_limit` is for each term.
+pub fn Number.best_train(
+  self,
+  stages: Int,
+  gears: Gears,
+  work_limit: Size = default_work_limit,
+) -> Train fails InvalidRequest | DivisionByZero | Unsettled {
+  gears.check(stages)
+  must_be_exact = not @node.has_endless_input()
+  var search = Search.new(gears, stages), reader = Reader.new(@expand(), work_limit)
+  loop {
+    look = reader.look()
+    if Train.best(edit search, look.bounds, must_be_exact) is some(best) { return best }
     if look.is_last { fail Unsettled { bounds: look.bounds } }
   }
 }

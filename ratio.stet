@@ -47,6 +47,10 @@ pub fn Ratio.to_float(self) -> F64? { @numerator.divide_to_float(@denominator) }
 
 internal fn Ratio.point(self) -> Point { Point { top: @numerator, bottom: @denominator } }
 
+internal fn Ratio.sub(self, other: Ratio) -> Ratio {
+  Ratio.reduce(@point().sub(other.point())) else panic("neither denominator is zero")
+}
+
 // Returns the point in lowest terms, or none if it's infinite.
 internal fn Ratio.reduce(point: Point) -> Ratio? {
   claim (result is none) == (point.value().bottom == 0)

@@ -211,6 +211,17 @@ pub fn Node.combine(take left: Node, operator: Operator, take right: Node) -> No
   node
 }
 
+pub fn Node.has_endless_input(self) -> Bool {
+  claim result == not @is_finite()
+
+  match @feed {
+    :nothing => false
+    :source(source) => source.is_endless()
+    :operation(operation) =>
+      operation.left.has_endless_input() or operation.right.has_endless_input()
+  }
+}
+
 fn Node.inputs(self) -> Size {
   match @feed {
     :nothing => 0

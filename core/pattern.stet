@@ -151,3 +151,5 @@ proof fn stays_positive(start: [Int], cycle: [Progression], position: Int) {
 
   if position > start.size + cycle.size { stays_positive(start, cycle, position - cycle.size) }
 }
+
+pub fn Pattern.is_endless(self) -> Bool { not @cycle.is_empty() }

@@ -31,6 +31,10 @@ pub fn Point.gap_to(self, other: Point) -> Integer {
   other.top.mul(@bottom).sub(@top.mul(other.bottom))
 }
 
+pub fn Point.sub(self, other: Point) -> Point {
+  Point { top: other.gap_to(self), bottom: @bottom.mul(other.bottom) }
+}
+
 // Returns a value between this one and the other.
 pub fn Point.mediant(self, other: Point) -> Point {
   Point { top: @top.add(other.top), bottom: @bottom.add(other.bottom) }

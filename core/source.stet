@@ -111,6 +111,12 @@ pub fn Source.of_rule(take rule: Rule) -> Source {
   :rule(rule, 0)
 }
 
+pub fn Source.is_endless(self) -> Bool {
+  claim result == not @is_finite()
+
+  if self is :pattern(pattern, _) { pattern.is_endless() } else { true }
+}
+
 pub fn Source.read(self) -> Reading {
   claim result.rest.is_finite() == @is_finite()
   claim result.is_last == (@is_finite() and @unread() == 1)

@@ -26,6 +26,13 @@ test exact_answer {
   -7, 2, 1, :range(20, 20)        => "20/20 = 1/1, exactly 9/2"
 }
 
+// 1 × 6 × 6 and 2 × 2 × 9 have the same product and the same total.
+test "the gears themselves break the last ties" {
+  box = Gears.box([9, 6, 6, 2, 2, 1, 5, 7, 11])
+  expect "{Number.ratio(36, 385).best_train(3, box)}" == "1/5 x 6/7 x 6/11 = 36/385"
+  expect "{Number.ratio(385, 36).best_train(3, box)}" == "5/1 x 7/6 x 11/6 = 385/36"
+}
+
 // The ends are within 10^-15 of each other, and near enough to a figure with six or seven digits.
 fn is_about(error: Bounds, figure: F64) -> Bool {
   :between(low, high) = error else return false

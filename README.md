@@ -1,7 +1,8 @@
 # confrac
 Exact arithmetic on continued fractions, for anyone who needs the best small ratio for a value such
 as √2 + 1/3. It combines numbers by Gosper's method, and gives the result one certain term at a
-time, each with a better ratio and with bounds on the true value.
+time, each with a better ratio and with bounds on the true value. It also chooses whole
+[gear trains](#gear-trains).
 
 Add it to a Stet project with `stet add PATH local/confrac`, where PATH is this folder.
 
@@ -75,10 +76,63 @@ the bounds still allow more than one at the work limit, it fails with `Unsettled
 That can't be resumed, but you can pass a larger `work_limit`, which is for each term. It reads at
 most twice what its answer needs, so a large limit costs little unless it can't find one.
 
+## Gear trains
+`number.best_train(stages, gears)` returns the train of 1 to 3 stages whose ratio is closest to the
+number. Give it a range of sizes, or the box of gears that you own.
+
+```stet
+import local/confrac { Number }
+
+fn main() {
+  // Two stages, from as many gears as it takes with 12 to 127 teeth.
+  wanted = Number.sqrt(2).add(Number.ratio(1, 3))
+  Console.print("{wanted.best_train(stages: 2, gears: :range(12, 127))}")
+
+  // Three stages, from the gears that came with a lathe.
+  owned: List<Int> = [20, 20, 25, 30, 35, 40, 45, 50, 55, 60, 65, 70, 75]
+  train = Number.ratio(40, 127).best_train(stages: 3, gears: :box(owned))
+  Console.print("{train}, with an error of {train.error}")
+  for stage in train.stages { Console.print("  {stage.driver} drives {stage.driven}") }
+}
+```
+```text
+14/23 x 89/31 = 1246/713
+30/40 x 35/50 x 45/75 = 63/200, with an error of exactly 1/25400
+  30 drives 40
+  35 drives 50
+  45 drives 75
+```
+To run that here, use `stet run demo/trains.stet`.
+
+| Gears | What a train may use |
+|-|-|
+| `:range(least, most)` | Any number of each size, both ends included. At most 256 sizes. |
+| `:box([20, 20, 35])` | Each listed gear once. At most 50 gears, and at least two for each stage. |
+
+A gear has 1 to 1,000 teeth. Any other request fails with `InvalidRequest` before a term is read:
+`:stage_count(n)`, `:tooth_count(n)`, `:reversed_range`, `:too_many_sizes`, `:too_many_gears` or
+`:too_few_gears`.
+
+| Field | What it holds |
+|-|-|
+| `stages` | Each `driver` and `driven` gear's teeth. The smallest of each mesh, and so on upward. |
+| `ratio` | The product of the drivers over that of the driven gears, in lowest terms |
+| `error` | Bounds on that ratio minus the true value. They're exact if the inputs are finite, and otherwise exact or at most 1/10^15 apart. |
+
+A value out of reach, even a negative one, gets the closest train. A tie goes to the fewest teeth in
+all, then to the smaller ratio, the smaller drivers and the smaller driven gears.
+
+Like `best_ratio`, it needs only the bounds, and takes a `work_limit` for each term. If a term uses
+that up before the train and its error are both settled, it fails with `Unsettled`, which has the
+bounds on the value. No limit is enough for √2 × √2 × 5/8 if 5/4 is midway between the best two.
+
 ## Speed
 A hundred terms of √2 + √3 take about 2 ms, and 3,000 take a second. Twenty terms of a sum of 100
 square roots take under a second. The work limit counts terms and not time, and each term costs more
 than the last: √2 × √2 takes 6 ms to read 1,000 terms, and 6 s to read 20,000.
+
+Three stages for √2 + 1/3 take about 15 ms from 12 to 127 teeth, and 0.2 s and 70 MB from 256 sizes.
+An exact error takes every term of a finite input, and 10,000 terms add a second or two.
 
 A number that's used twice is copied and worked out twice, unless it's made only of ratios. So each
 `x = x.add(x)` doubles the size, and after 14 of them a term takes over half a minute.

@@ -13,6 +13,37 @@ pub type Group { low: Place, middle: Place, high: Place, pub readonly product: P
   claim @low <= @middle <= @high
   claim @product == max(@low, 1) * max(@middle, 1) * @high
 
+pub spec fn Group.size(self) -> Int {
+  if @middle == 0 { 1 } else if @low == 0 { 2 } else { 3 }
+}
+
+pub spec fn Group.listed(self) -> [Int] { [Int(@low), Int(@middle), Int(@high)][3 - @size()..] }
+
+// One side of a train could use this group, if the other side left it the gears.
+pub spec fn Group.fits(self, gears: Gears, stages: Int) -> Bool {
+  opaque
+  @size() == stages and gears.supply(@listed())
+}
+
+// The group has a smaller product than the other, or the same one and wouldn't lose a tie to it.
+pub spec fn Group.is_no_later(self, other: Group) -> Bool {
+  (@product, @total_teeth(), @gear_order())
+    <= (other.product, other.total_teeth(), other.gear_order())
+}
+
+pub spec fn are_in_order(groups: [Group]) -> Bool {
+  every later in 0..groups.size {
+    every earlier in 0..=later { groups[earlier].is_no_later(groups[later]) }
+  }
+}
+
+// The groups all have this many gears, and none that fits is missing.
+pub spec fn are_complete(groups: [Group], gears: Gears, stages: Int) -> Bool {
+  (every group in groups { group.size() == stages }) and every group: Group {
+    if group.fits(gears, stages) { groups.has(group) }
+  }
+}
+
 fn Group.new(low: Place, middle: Place, high: Place) -> Group {
   proved require low <= middle <= high and high >= 1
 
@@ -21,6 +52,8 @@ fn Group.new(low: Place, middle: Place, high: Place) -> Group {
 
 // Returns the teeth of each gear, in rising order.
 pub fn Group.gears(self) -> List<Int> {
+  claim result == @listed()
+
   if @middle == 0 { [@high] } else if @low == 0 { [@middle, @high] } else { [@low, @middle, @high] }
 }
 
@@ -36,29 +69,131 @@ fn Group.sort_key(self) -> Int {
 
 // Returns each group that the gears allow for one side of a train, in the order of `sort_key`.
 pub fn all_groups(gears: Gears, stages: Int) -> List<Group> {
-  sizes = sizes_of(gears)
-  unused: List<Place> = [0]
-  var groups = List<Group>()
-  for low in if stages >= 3 { sizes } else { unused } {
-    for middle in if stages >= 2 { sizes } else { unused } {
-      if middle < low { continue }
-      for high in sizes {
-        if high < middle { continue }
-        group = Group.new(low, middle, high)
-        if gears.can_supply(group.gears()) { groups.push(group) }
-      }
-    }
+  proved require 1 <= stages <= 3
+  claim are_complete(result, gears, stages) and are_in_order(result)
+
+  var groups = unsorted_groups(gears, stages)
+  groups.sort_by_int(group => group.sort_key())
+  prove every a: Group, b: Group {
+    if a.sort_key() <= b.sort_key() { a.is_no_later(b) }
+  } by {
+    key_gives_order(a, b)
   }
 
-  groups.sort_by_int(group => group.sort_key())
   groups
 }
 
+fn unsorted_groups(gears: Gears, stages: Int) -> List<Group> {
+  proved require 1 <= stages <= 3
+  claim are_complete(result, gears, stages)
+
+  highs = sizes_of(gears)
+  unused: List<Place> = [0]
+  middles = if stages >= 2 { highs } else { unused }
+  lows = if stages >= 3 { highs } else { unused }
+  prove every group: Group {
+    if group.fits(gears, stages) {
+      lows.has(group.low) and middles.has(group.middle) and highs.has(group.high)
+    }
+  } by {
+    each_gear_is_supplied(group, gears, stages)
+  }
+
+  var groups = List<Group>()
+  for i, low in lows {
+    invariant every group in groups { group.size() == stages }
+    invariant every group: Group {
+      if group.fits(gears, stages) { groups.has(group) or lows[i..].has(group.low) }
+    }
+
+    for j, middle in middles {
+      invariant every group in groups { group.size() == stages }
+      invariant every group: Group {
+        if group.fits(gears, stages) {
+          groups.has(group)
+            or lows[i + 1..].has(group.low)
+            or (group.low == low and middles[j..].has(group.middle))
+        }
+      }
+
+      if middle >= low { add_groups(edit groups, gears, stages, low, middle, highs) }
+    }
+  }
+
+  groups
+}
+
+fn add_groups(
+  edit groups: List<Group>,
+  gears: Gears,
+  stages: Int,
+  low: Place,
+  middle: Place,
+  highs: [Place],
+) {
+  proved require low <= middle and every high in highs { high >= 1 }
+  claim every group in old groups { groups.has(group) }
+  claim every group in groups {
+    (old groups).has(group) or (group.low == low and group.middle == middle)
+  }
+
+  claim every group: Group {
+    if group.fits(gears, stages)
+        and group.low == low
+        and group.middle == middle
+        and highs.has(group.high) {
+      groups.has(group)
+    }
+  }
+
+  for k, high in highs {
+    invariant every group in old groups { groups.has(group) }
+    invariant every group in groups {
+      (old groups).has(group) or (group.low == low and group.middle == middle)
+    }
+
+    invariant every group: Group {
+      if group.fits(gears, stages)
+          and group.low == low
+          and group.middle == middle
+          and highs[..k].has(group.high) {
+        groups.has(group)
+      }
+    }
+
+    if high < middle { continue }
+    next = Group.new(low, middle, high)
+    if gears.can_supply(next.gears()) { groups.push(next) }
+  }
+}
+
 fn sizes_of(gears: Gears) -> List<Place> {
+  claim every teeth in result { teeth >= 1 }
+  claim every teeth: Place {
+    if teeth >= 1 and gears.supply([teeth]) { result.has(teeth) }
+  }
+
   var sizes = List<Place>()
-  for teeth in 1..=max_teeth {
+  for teeth in 1..max_teeth + 1 {
+    invariant every size in sizes { size >= 1 }
+    invariant every size: Place {
+      if 1 <= size < teeth and gears.supply([size]) { sizes.has(size) }
+    }
+
     if gears.can_supply([teeth]) { sizes.push(u16(teeth)) }
   }
 
   sizes
+}
+
+proof fn key_gives_order(a: Group, b: Group) {
+  require a.sort_key() <= b.sort_key()
+  claim a.is_no_later(b)
+}
+
+proof fn each_gear_is_supplied(group: Group, gears: Gears, stages: Int) {
+  require group.fits(gears, stages)
+  claim group.size() == stages and group.high >= 1 and gears.supply([group.high])
+  claim group.middle == 0 or gears.supply([group.middle])
+  claim group.low == 0 or gears.supply([group.low])
 }

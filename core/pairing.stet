@@ -1,12 +1,34 @@
 // A train as the search sees it, and how two of them compare.
+part proofs/pairing
+
 import ./closest { Limits, closest, is_closer }
+import ./gears { Gears }
 import ./group { Group, max_product }
+import ./pair { Pair, order_is_transitive }
 import ./point { Point }
 
 pub data Pairing { drivers: Group, driven: Group }
 
+pub spec fn Pairing.value(self) -> Pair { Pair { top: @drivers.product, bottom: @driven.product } }
+
+pub spec fn Pairing.fits(self, gears: Gears, stages: Int) -> Bool {
+  opaque
+  @drivers.size() == stages
+    and @driven.size() == stages
+    and gears.supply(@drivers.listed() + @driven.listed())
+}
+
+pub spec fn Pairing.is_better(self, other: Pairing, value: Pair) -> Bool {
+  @value().is_closer(other.value(), value)
+    or (@wins_tie(other) and not other.value().is_closer(@value(), value))
+}
+
 // Returns the train's ratio, which isn't reduced.
-pub fn Pairing.point(self) -> Point { Point.of(@drivers.product, @driven.product) }
+pub fn Pairing.point(self) -> Point {
+  claim result.value() == @value()
+
+  Point.of(@drivers.product, @driven.product)
+}
 
 pub fn Pairing.gears(self) -> List<Int> { @drivers.gears() + @driven.gears() }
 
@@ -25,6 +47,8 @@ fn Pairing.wins_tie(self, other: Pairing) -> Bool {
 }
 
 pub fn Pairing.beats(self, other: Pairing, value: Point) -> Bool {
+  claim result == @is_better(other, value.value())
+
   is_closer(@point(), other.point(), value)
     or (@wins_tie(other) and not is_closer(other.point(), @point(), value))
 }
@@ -46,6 +70,11 @@ pub fn Side.prefers(self, a: Pairing, b: Pairing) -> Bool {
   if gap == 0 { a.wins_tie(b) } else { (gap > 0) == (self is :above) }
 }
 
+// There's a leader, and this side doesn't prefer the other train to it.
+pub spec fn Side.ranks_first(self, leader: Pairing?, other: Pairing) -> Bool {
+  leader is some(best) and not @prefers(other, best)
+}
+
 type Part = Int where 0 <= it <= max_product
 
 // A small fraction that stands in for a value of any size, so that the search can work in Ints. No
@@ -53,9 +82,19 @@ type Part = Int where 0 <= it <= max_product
 pub type Cut { top: Part, bottom: Part, side: Side }
 
 pub fn Cut.at(value: Point) -> Cut {
+  proved require value.value().bottom > 0
+  claim every pairing: Pairing {
+    (result.side_of(pairing) == :below) == (pairing.value().gap_to(value.value()) >= 0)
+  }
+
   if value.top.negative { return Cut { top: 0, bottom: 1, side: :above } }
 
   near = closest(value, Limits { top: max_product, bottom: max_product })
+  prove every pairing: Pairing { keeps_side(near.value(), pairing.value(), value.value()) } by {
+    prove not pairing.value().is_closer(near.value(), value.value())
+    nothing_is_between(near.value(), pairing.value(), value.value())
+  }
+
   Cut {
     top: near.top.to_int() else panic("it's within the limits"),
     bottom: near.bottom.to_int() else panic("it's within the limits"),

@@ -23,6 +23,8 @@ pub Train is Shown {
 
 // Returns the best train for a value within the bounds, if they settle both it and its error.
 internal fn Train.best(edit search: Search, bounds: Bounds, must_be_exact: Bool) -> Train? {
+  proved require bounds.are_in_order()
+
   pairing = match bounds {
     :exactly(exact) => search.closest(exact.point())
     :between(low, high) => {

@@ -27,6 +27,22 @@ pub spec fn Catalog.has_best(self, best: Pairing, value: Pair) -> Bool {
   }
 }
 
+pub spec fn Catalog.has_closer(self, pairing: Pairing, value: Pair) -> Bool {
+  any rival: Pairing {
+    @has(rival) and rival.value().is_closer(pairing.value(), value)
+  }
+}
+
+// One train is the best for a value between the ends, and another is closer to a second value.
+pub spec fn Catalog.has_no_best_between(self, low: Pair, high: Pair) -> Bool {
+  any best: Pairing, a: Pair, b: Pair {
+    a.is_between(low, high)
+      and b.is_between(low, high)
+      and @has_best(best, a)
+      and @has_closer(best, b)
+  }
+}
+
 // Every other train is farther out than one of the two, or has its ratio and doesn't win the tie.
 pub spec fn Catalog.is_split_by(self, neighbors: Neighbors) -> Bool {
   (neighbors.below is not some(below) or @has(below))

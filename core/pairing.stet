@@ -1,7 +1,7 @@
 // A train as the search sees it, and how two of them compare.
 part proofs/pairing
 
-import ./closest { Limits, closest, is_closer }
+import ./closest { Limits, closest, distance, is_closer }
 import ./gears { Gears }
 import ./group { Group, max_product }
 import ./pair { Pair, order_is_transitive }

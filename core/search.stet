@@ -1,7 +1,10 @@
 // Finds the best train for a value that's known exactly, or only by its bounds.
+part proofs/search
+
 import ./catalog { Catalog, Neighbors, neighbors_decide }
-import ./closest { is_closer }
+import ./closest { as_close_to_same_value, closer_inside, distance, farther_inside, is_closer }
 import ./gears { Gears }
+import ./pair { Pair, order_is_transitive }
 import ./pairing { Pairing }
 import ./point { Point }
 
@@ -36,15 +39,47 @@ pub fn Search.closest(edit self, value: Point) -> Pairing {
 // Returns the train that's best for every value between the ends, or none if they don't share one.
 // The ends are left out, so another train may tie with it there.
 pub fn Search.closest_between(edit self, low: Point, high: Point) -> Pairing? {
-  proved require low.value().bottom > 0 and high.value().bottom > 0
+  spec from = low.value()
+  spec to = high.value()
+  proved require from.bottom > 0 and to.bottom > 0 and from.gap_to(to) > 0
+  claim @catalog == old @catalog
+  claim if result is some(best) {
+    @catalog.has(best) and every value: Pair {
+      if value.is_between(from, to) { @catalog.has_best(best, value) }
+    }
+  }
 
-  best = @closest(low.mediant(high))
-  if @is_beaten(best, low) or @is_beaten(best, high) { return none }
+  claim if result is none { @catalog.has_no_best_between(from, to) }
+
+  inside = low.mediant(high)
+  best = @closest(inside)
+  prove inside.value().is_between(from, to)
+  if @is_beaten(best, low) or @is_beaten(best, high) {
+    proof beaten_between(@catalog, best, from, inside.value(), to)
+    return none
+  }
+
+  prove every value: Pair {
+    if value.is_between(from, to) { @catalog.has_best(best, value) }
+  } by {
+    best_between(@catalog, best, from, inside.value(), value, to)
+  }
+
   best
 }
 
 fn Search.is_beaten(edit self, candidate: Pairing, value: Point) -> Bool {
   proved require value.value().bottom > 0
+  claim @catalog == old @catalog and result == @catalog.has_closer(candidate, value.value())
 
-  is_closer(@closest(value).point(), candidate.point(), value)
+  best = @closest(value)
+  prove every rival: Pairing {
+    if @catalog.has(rival) and rival.value().is_closer(candidate.value(), value.value()) {
+      best.value().is_closer(candidate.value(), value.value())
+    }
+  } by {
+    closer_is_transitive(best.value(), rival.value(), candidate.value(), value.value())
+  }
+
+  is_closer(best.point(), candidate.point(), value)
 }

@@ -18,7 +18,7 @@ spec fn with_term(given: Convergents, term: Int) -> Pair {
 spec fn negated(value: Pair) -> Pair { Pair { top: -value.top, bottom: value.bottom } }
 
 // Its order is that of the distances from one value.
-spec fn distance(ratio: Pair, value: Pair) -> Pair {
+pub spec fn distance(ratio: Pair, value: Pair) -> Pair {
   Pair { top: ratio.gap_to(value).abs(), bottom: ratio.bottom }
 }
 
@@ -176,22 +176,54 @@ proof fn same_side(point: Pair, low: Pair, value: Pair, high: Pair) {
   if point.gap_to(high) <= 0 { order_is_transitive(value, high, point) }
 }
 
+// A rival that isn't closer at either end is farther everywhere between them, unless it has the
+// same value and ties everywhere.
+pub proof fn farther_inside(best: Pair, rival: Pair, low: Pair, value: Pair, high: Pair) {
+  require best.bottom > 0, rival.bottom > 0, low.bottom > 0, high.bottom > 0
+  require value.is_between(low, high)
+  require not rival.is_closer(best, low), not rival.is_closer(best, high)
+  claim not rival.is_closer(best, value)
+  claim best.is_closer(rival, value) == (rival.gap_to(best) != 0)
+
+  halfway_decides(rival, best, low)
+  halfway_decides(rival, best, value)
+  halfway_decides(rival, best, high)
+  same_side(halfway(rival, best), low, value, high)
+}
+
 proof fn unbeaten_inside(best: Pair, rival: Pair, low: Pair, value: Pair, high: Pair, known: Pair) {
   require best.bottom > 0, rival.bottom > 0, low.bottom > 0, high.bottom > 0
   require value.is_between(low, high), not beats(rival, best, known)
   require not rival.is_closer(best, low), not rival.is_closer(best, high)
   claim not beats(rival, best, value)
 
-  // A rival with the same value ties everywhere.
-  if rival.gap_to(best) != 0 {
-    halfway_decides(rival, best, low)
-    halfway_decides(rival, best, value)
-    halfway_decides(rival, best, high)
-    same_side(halfway(rival, best), low, value, high)
-  }
+  farther_inside(best, rival, low, value, high)
 }
 
 // A rival that's closer at an end is also closer just inside it.
+pub proof fn closer_inside(best: Pair, rival: Pair, low: Pair, known: Pair, high: Pair) {
+  require best.bottom > 0, rival.bottom > 0, low.bottom > 0, high.bottom > 0
+  require known.is_between(low, high), not rival.is_closer(best, known)
+  require rival.is_closer(best, low) or rival.is_closer(best, high)
+  claim any value: Pair { value.is_between(low, high) and rival.is_closer(best, value) }
+
+  end = if rival.is_closer(best, low) { low } else { high }
+  half = halfway(rival, best)
+  value = Pair { top: end.top + half.top, bottom: end.bottom + half.bottom }
+  halfway_decides(rival, best, end)
+  halfway_decides(rival, best, known)
+  halfway_decides(rival, best, value)
+  prove half.gap_to(value) == half.gap_to(end) and end.gap_to(value) == end.gap_to(half)
+  same_side(half, low, known, high)
+  if end == low {
+    prove low.gap_to(half) > 0 and half.gap_to(known) >= 0
+    order_is_transitive(value, known, high)
+  } else {
+    prove half.gap_to(high) > 0 and known.gap_to(half) >= 0
+    order_is_transitive(low, known, value)
+  }
+}
+
 proof fn beaten_inside(
   limits: Limits,
   best: Pair,
@@ -207,22 +239,21 @@ proof fn beaten_inside(
     value.is_between(low, high) and limits.tell_apart(known, value)
   }
 
-  end = if rival.is_closer(best, low) { low } else { high }
-  half = halfway(rival, best)
-  value = Pair { top: end.top + half.top, bottom: end.bottom + half.bottom }
   prove not beats(rival, best, known)
-  halfway_decides(rival, best, end)
-  halfway_decides(rival, best, known)
-  halfway_decides(rival, best, value)
-  prove half.gap_to(value) == half.gap_to(end) and end.gap_to(value) == end.gap_to(half)
-  same_side(half, low, known, high)
-  if end == low {
-    prove low.gap_to(half) > 0 and half.gap_to(known) >= 0
-    order_is_transitive(value, known, high)
-  } else {
-    prove half.gap_to(high) > 0 and known.gap_to(half) >= 0
-    order_is_transitive(low, known, value)
-  }
+
+  closer_inside(best, rival, low, known, high)
+}
+
+pub proof fn as_close_to_same_value(a: Pair, b: Pair, value: Pair, same: Pair) {
+  require a.bottom > 0, b.bottom > 0, value.bottom > 0, same.bottom > 0, value.gap_to(same) == 0
+  claim a.is_closer(b, value) == a.is_closer(b, same)
+  claim b.is_closer(a, value) == b.is_closer(a, same)
+
+  half = halfway(a, b)
+  halfway_decides(a, b, value)
+  halfway_decides(a, b, same)
+  prove value.bottom * half.gap_to(same)
+    == same.bottom * half.gap_to(value) + half.bottom * value.gap_to(same)
 }
 
 pub proof fn best_for_same_value(limits: Limits, best: Pair, value: Pair, same: Pair) {
@@ -232,10 +263,6 @@ pub proof fn best_for_same_value(limits: Limits, best: Pair, value: Pair, same: 
   prove every rival: Pair {
     if limits.allow(rival) { not beats(rival, best, same) }
   } by {
-    half = halfway(rival, best)
-    halfway_decides(rival, best, value)
-    halfway_decides(rival, best, same)
-    prove value.bottom * half.gap_to(same)
-      == same.bottom * half.gap_to(value) + half.bottom * value.gap_to(same)
+    as_close_to_same_value(rival, best, value, same)
   }
 }

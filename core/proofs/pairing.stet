@@ -86,15 +86,14 @@ pub proof fn farther_out(side: Side, leader: Pairing, other: Pairing, value: Pai
   distances_differ_by_gap(other.value(), leader.value(), value)
 }
 
-// Its order is that of the distances from one value.
-spec fn Pairing.distance(self, value: Pair) -> Pair {
-  Pair { top: @value().gap_to(value).abs(), bottom: @value().bottom }
-}
-
 pub proof fn better_is_transitive(a: Pairing, b: Pairing, c: Pairing, value: Pair) {
   require not b.is_better(a, value), not c.is_better(b, value)
   claim not c.is_better(a, value)
 
-  order_is_transitive(a.distance(value), b.distance(value), c.distance(value))
+  order_is_transitive(
+    distance(a.value(), value),
+    distance(b.value(), value),
+    distance(c.value(), value),
+  )
   ties_are_in_order(a, b, c)
 }

@@ -197,3 +197,13 @@ proof fn each_gear_is_supplied(group: Group, gears: Gears, stages: Int) {
   claim group.middle == 0 or gears.supply([group.middle])
   claim group.low == 0 or gears.supply([group.low])
 }
+
+pub proof fn has_group(gears: [Int]) {
+  require 1 <= gears.size <= 3, every teeth in gears { 1 <= teeth <= max_teeth }
+  require every at in 1..gears.size { gears[at - 1] <= gears[at] }
+  claim any group: Group { group.listed() == gears }
+
+  low = if gears.size >= 3 { gears[gears.size - 3] } else { 0 }
+  middle = if gears.size >= 2 { gears[gears.size - 2] } else { 0 }
+  prove Group.new(u16(low), u16(middle), u16(gears[gears.size - 1])).listed() == gears
+}

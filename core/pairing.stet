@@ -39,7 +39,7 @@ fn Pairing.gap_to(self, other: Pairing) -> Int {
   Int(other.drivers.product) * @driven.product - Int(@drivers.product) * other.driven.product
 }
 
-fn Pairing.wins_tie(self, other: Pairing) -> Bool {
+pub fn Pairing.wins_tie(self, other: Pairing) -> Bool {
   if @total_teeth() != other.total_teeth() { return @total_teeth() < other.total_teeth() }
   if @gap_to(other) != 0 { return @gap_to(other) > 0 }
   if @drivers != other.drivers { return @drivers.gear_order() < other.drivers.gear_order() }

@@ -81,11 +81,59 @@ internal fn Bounds.best_ratio(self, limits: Limits) -> Ratio? {
   Ratio.reduce(best) else panic("0/1 is closer than infinity")
 }
 
+// They're exact, or may be inexact and have ends that are at most 1/10^15 apart.
+internal spec fn Bounds.are_tight(self, must_be_exact: Bool) -> Bool {
+  match self {
+    :exactly(_) => true
+    :between(low, high) => not must_be_exact and is_tiny(high.value().minus(low.value()))
+    :unbounded => false
+  }
+}
+
+spec fn is_tiny(width: Pair) -> Bool { width.top * 1_000_000_000_000_000 <= width.bottom }
+
+// Returns true if the bounds are close enough for a train's error.
+internal fn Bounds.settle_error(self, must_be_exact: Bool) -> Bool {
+  claim result == @are_tight(must_be_exact)
+
+  :between(low, high) = self else return self is :exactly(_)
+  if must_be_exact { return false }
+  width = high.point().sub(low.point())
+  width.top.mul_int(1_000_000_000_000_000).compare(width.bottom) <= 0
+}
+
 // Returns the bounds on the ratio minus the true value.
 internal fn Bounds.subtracted_from(self, ratio: Ratio) -> Bounds {
+  claim every must_be_exact: Bool { result.are_tight(must_be_exact) == @are_tight(must_be_exact) }
+  claim every value: Pair {
+    if @holds(value) { result.holds(ratio.value().minus(value)) }
+  }
+
   match self {
-    :exactly(exact) => :exactly(ratio.sub(exact))
-    :between(low, high) => :between(ratio.sub(high), ratio.sub(low))
+    :exactly(exact) => {
+      error = ratio.sub(exact)
+      prove every value: Pair {
+        if @holds(value) { error.value().gap_to(ratio.value().minus(value)) == 0 }
+      } by {
+        subtracting_reverses(ratio.value(), exact.value(), error.value(), value)
+      }
+
+      :exactly(error)
+    }
+    :between(low, high) => {
+      (least, most) = (ratio.sub(high), ratio.sub(low))
+      proof width_is_kept(ratio.value(), low.value(), high.value(), least.value(), most.value())
+      prove every value: Pair {
+        if @holds(value) {
+          ratio.value().minus(value).is_between(least.value(), most.value())
+        }
+      } by {
+        subtracting_reverses(ratio.value(), high.value(), least.value(), value)
+        subtracting_reverses(ratio.value(), low.value(), most.value(), value)
+      }
+
+      :between(least, most)
+    }
     :unbounded => :unbounded
   }
 }

@@ -18,7 +18,7 @@ import ./core/surd { Surd }
 import ./expansion { default_work_limit }
 import ./ratio
 import ./reader { Look, Reader }
-import ./train
+import ./train { leave_train_open }
 
 pub type Bounds = bounds.Bounds
 pub type DivisionByZero = ratio.DivisionByZero
@@ -341,6 +341,12 @@ pub fn Number.best_ratio(
   }
 }
 
+spec fn Number.has_train(self, best: Train, gears: Gears, stages: Int, depth: Int) -> Bool {
+  every value: Pair {
+    if @may_be(value, depth) { best.is_right_for(value, gears, stages) }
+  }
+}
+
 // Returns the train whose ratio is closest to this number, of all those that have this many stages
 // and can be built from the gears. A tie goes to the fewest teeth in all, then to the smaller
 // ratio, the smaller drivers and the smaller driven gears. `work_limit` is for each term.
@@ -350,12 +356,49 @@ pub fn Number.best_train(
   gears: Gears,
   work_limit: Size = default_work_limit,
 ) -> Train fails InvalidRequest | DivisionByZero | Unsettled {
+  claim (fails InvalidRequest(_)) == not gears.are_valid_for(stages)
+  claim before Source.read(_) { gears.are_valid_for(stages) }
+  claim if succeeds {
+    result.is_built_from(gears, stages)
+      and result.error.are_tight(@is_finite())
+      and any depth: Size { @has_train(result, gears, stages, depth) }
+  }
+
+  claim if fails Unsettled(failure) {
+    (not failure.bounds.are_tight(@is_finite()) or leave_train_open(failure.bounds, gears, stages))
+      and any depth: Size { @is_within(failure.bounds, depth) }
+  }
+
+  claim if fails DivisionByZero(_) {
+    any depth: Size {
+      every value: Pair { not @may_be(value, depth) }
+    }
+  }
+
+  claim if succeeds {
+    any depth: Size { not @may_divide_by_zero(depth) }
+  }
+
+  // Every term gets the work limit, and it only gives up after one has used all of that.
+  claim before Reader.new(_, limit) { limit == work_limit and Reader.new never called }
+  claim before Reader.look(_) { Reader.look never returned Look { is_last: true, .. } }
+  claim if fails Unsettled(_) { last Reader.look returned Look { is_last: true, .. } }
+
   gears.check(stages)
   must_be_exact = not @node.has_endless_input()
   var search = Search.new(gears, stages), reader = Reader.new(@expand(), work_limit)
   loop {
+    invariant @is_read_by(reader)
+    invariant search.catalog.gears == gears and search.catalog.stages == stages
+
     look = reader.look()
-    if Train.best(edit search, look.bounds, must_be_exact) is some(best) { return best }
+    prove @is_within(look.bounds, reader.terms_read())
+    if Train.best(edit search, look.bounds, must_be_exact) is some(best) {
+      prove @has_train(best, gears, stages, reader.terms_read())
+      prove not @may_divide_by_zero(reader.terms_read())
+      return best
+    }
+
     if look.is_last { fail Unsettled { bounds: look.bounds } }
   }
 }

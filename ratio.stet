@@ -48,6 +48,8 @@ pub fn Ratio.to_float(self) -> F64? { @numerator.divide_to_float(@denominator) }
 internal fn Ratio.point(self) -> Point { Point { top: @numerator, bottom: @denominator } }
 
 internal fn Ratio.sub(self, other: Ratio) -> Ratio {
+  claim result.value().gap_to(@value().minus(other.value())) == 0
+
   Ratio.reduce(@point().sub(other.point())) else panic("neither denominator is zero")
 }
 

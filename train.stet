@@ -1,7 +1,10 @@
 // The gear trains that users see.
 import ./bounds { Bounds }
+import ./core/gears { Gears }
+import ./core/layout { Layout, best_agrees, pairing_agrees }
+import ./core/pair { Pair }
 import ./core/pairing { Pairing }
-import ./core/search { Search }
+import ./core/search { Search, best_for_same_value }
 import ./ratio { Ratio }
 
 // The teeth of two gears that mesh.
@@ -21,30 +24,117 @@ pub Train is Shown {
   }
 }
 
+internal spec fn Train.layout(self) -> Layout {
+  Layout { drivers: @stages.map(stage => stage.driver), driven: @stages.map(stage => stage.driven) }
+}
+
+// It can be built from the gears, and its ratio is theirs.
+internal spec fn Train.is_built_from(self, gears: Gears, stages: Int) -> Bool {
+  @layout().is_built_from(gears, stages) and @ratio.value().gap_to(@layout().ratio()) == 0
+}
+
+// It's the best train for this value, and the bounds on its error are true.
+internal spec fn Train.is_right_for(self, value: Pair, gears: Gears, stages: Int) -> Bool {
+  @layout().is_best(gears, stages, value) and @error.holds(@ratio.value().minus(value))
+}
+
+// The train that's best for one value within the bounds isn't the best for another.
+internal spec fn leave_train_open(bounds: Bounds, gears: Gears, stages: Int) -> Bool {
+  any layout: Layout, a: Pair, b: Pair {
+    bounds.holds(a)
+      and bounds.holds(b)
+      and layout.is_best(gears, stages, a)
+      and not layout.is_best(gears, stages, b)
+  }
+}
+
 // Returns the best train for a value within the bounds, if they settle both it and its error.
 internal fn Train.best(edit search: Search, bounds: Bounds, must_be_exact: Bool) -> Train? {
-  proved require bounds.are_in_order()
+  spec gears = old search.catalog.gears
+  spec stages = old search.catalog.stages
+  proved require bounds.are_in_order() and search.catalog.gears.are_valid_for(search.catalog.stages)
+  claim search.catalog == old search.catalog
+  claim if result is none and bounds.are_tight(must_be_exact) {
+    leave_train_open(bounds, gears, stages)
+  }
 
-  pairing = match bounds {
-    :exactly(exact) => search.closest(exact.point())
-    :between(low, high) => {
-      if must_be_exact or not are_close(low, high) { return none }
-      try search.closest_between(low.point(), high.point())
+  claim if result is some(train) {
+    bounds is not :unbounded
+      and train.is_built_from(gears, stages)
+      and train.error.are_tight(must_be_exact)
+  }
+
+  claim if result is some(train) {
+    every value: Pair {
+      if bounds.holds(value) { train.is_right_for(value, gears, stages) }
     }
-    :unbounded => return none
+  }
+
+  if not bounds.settle_error(must_be_exact) { return none }
+  pairing = best_pairing(edit search, bounds) else {
+    prove every best: Pairing, value: Pair {
+      if search.catalog.has(best) {
+        Layout.of(best).is_best(gears, stages, value) == search.catalog.has_best(best, value)
+      }
+    } by {
+      best_agrees(search.catalog, best, value)
+    }
+
+    return none
+  }
+
+  proof pairing_agrees(pairing, gears, stages)
+  prove every value: Pair {
+    if bounds.holds(value) { Layout.of(pairing).is_best(gears, stages, value) }
+  } by {
+    best_agrees(search.catalog, pairing, value)
   }
 
   ratio = Ratio.reduce(pairing.point()) else panic("every gear has a tooth")
-  Train { stages: stages_of(pairing), ratio, error: bounds.subtracted_from(ratio) }
+  train = Train { stages: stages_of(pairing), ratio, error: bounds.subtracted_from(ratio) }
+  prove train.layout() == Layout.of(pairing)
+  train
 }
 
-// Returns true if the ends are at most 1/10^15 apart.
-fn are_close(low: Ratio, high: Ratio) -> Bool {
-  width = high.point().sub(low.point())
-  width.top.mul_int(1_000_000_000_000_000).compare(width.bottom) <= 0
+fn best_pairing(edit search: Search, bounds: Bounds) -> Pairing? {
+  proved require bounds.are_in_order()
+  claim search.catalog == old search.catalog
+  claim if result is none and bounds is not :unbounded {
+    any best: Pairing, a: Pair, b: Pair {
+      bounds.holds(a)
+        and bounds.holds(b)
+        and search.catalog.has_best(best, a)
+        and not search.catalog.has_best(best, b)
+    }
+  }
+
+  claim if result is some(best) {
+    search.catalog.has(best) and every value: Pair {
+      if bounds.holds(value) { search.catalog.has_best(best, value) }
+    }
+  }
+
+  match bounds {
+    :exactly(exact) => {
+      best = search.closest(exact.point())
+      prove every value: Pair {
+        if bounds.holds(value) { search.catalog.has_best(best, value) }
+      } by {
+        best_for_same_value(search.catalog, best, exact.value(), value)
+      }
+
+      best
+    }
+    :between(low, high) => search.closest_between(low.point(), high.point())
+    :unbounded => none
+  }
 }
 
 fn stages_of(pairing: Pairing) -> List<Stage> {
+  proved require pairing.drivers.size() == pairing.driven.size()
+  claim result.map(stage => stage.driver) == pairing.drivers.listed()
+  claim result.map(stage => stage.driven) == pairing.driven.listed()
+
   (drivers, driven) = (pairing.drivers.gears(), pairing.driven.gears())
   List.filled_by(drivers.size, at => Stage { driver: drivers[at], driven: driven[at] })
 }

@@ -39,6 +39,7 @@ pub spec fn Gears.are_valid_for(self, stages: Int) -> Bool {
 
 pub fn Gears.check(self, stages: Int) fails InvalidRequest {
   claim succeeds == @are_valid_for(stages)
+  claim never panics
 
   if stages < 1 or stages > max_stages { fail :stage_count(stages) }
   match self {

@@ -35,6 +35,10 @@ pub spec fn Pair.is_closer(self, other: Pair, target: Pair) -> Bool {
   @gap_to(target).abs() * other.bottom < other.gap_to(target).abs() * @bottom
 }
 
+pub spec fn Pair.minus(self, other: Pair) -> Pair {
+  Pair { top: other.gap_to(self), bottom: @bottom * other.bottom }
+}
+
 pub spec fn Pair.squared(self) -> Pair { Pair { top: @top * @top, bottom: @bottom * @bottom } }
 
 pub spec fn Pair.is_nonnegative(self) -> Bool { @top >= 0 and @bottom > 0 }

@@ -32,6 +32,8 @@ pub fn Point.gap_to(self, other: Point) -> Integer {
 }
 
 pub fn Point.sub(self, other: Point) -> Point {
+  claim result.value() == @value().minus(other.value())
+
   Point { top: other.gap_to(self), bottom: @bottom.mul(other.bottom) }
 }
 

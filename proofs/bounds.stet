@@ -1,4 +1,4 @@
-// Why the ends of a tail's range give the ends of the whole number's.
+// Why the ends of a tail's range give the ends of the whole number's, and of an error's.
 part of bounds
 
 spec fn is_end(unreduced: Pair, end: Pair) -> Bool {
@@ -63,4 +63,49 @@ proof fn tail_between(given: Convergents, low: Pair, value: Pair, high: Pair, a:
   } else {
     rises_when_reduced(b, at_high, whole, at_low, a)
   }
+}
+
+proof fn same_gap_sign(a: Pair, same: Pair, other: Pair) {
+  require a.bottom > 0, same.bottom > 0, a.gap_to(same) == 0
+  claim a.gap_to(other).sign() == same.gap_to(other).sign()
+
+  prove same.bottom * a.gap_to(other)
+    == other.bottom * a.gap_to(same) + a.bottom * same.gap_to(other)
+}
+
+// `error` is the ratio minus the end, in lowest terms.
+proof fn subtracting_reverses(ratio: Pair, end: Pair, error: Pair, value: Pair) {
+  require ratio.bottom > 0, end.bottom > 0, value.bottom > 0, is_end(ratio.minus(end), error)
+  claim ratio.minus(value).bottom > 0
+  claim error.gap_to(ratio.minus(value)).sign() == value.gap_to(end).sign()
+
+  same_gap_sign(error, ratio.minus(end), ratio.minus(value))
+  prove ratio.minus(end).gap_to(ratio.minus(value))
+    == ratio.bottom * ratio.bottom * value.gap_to(end)
+  prove ratio.bottom * ratio.bottom > 0
+}
+
+// Taking the same value away from two equal fractions leaves equal fractions.
+proof fn same_difference(a: Pair, same: Pair, other: Pair) {
+  require a.gap_to(same) == 0
+  claim a.minus(other).gap_to(same.minus(other)) == 0
+  claim other.minus(a).gap_to(other.minus(same)) == 0
+
+  prove a.minus(other).gap_to(same.minus(other)) == other.bottom * other.bottom * a.gap_to(same)
+  prove other.minus(same).gap_to(other.minus(a)) == other.bottom * other.bottom * a.gap_to(same)
+}
+
+proof fn width_is_kept(ratio: Pair, low: Pair, high: Pair, least: Pair, most: Pair) {
+  require ratio.bottom > 0, low.bottom > 0, high.bottom > 0
+  require is_end(ratio.minus(high), least), is_end(ratio.minus(low), most)
+  claim is_tiny(most.minus(least)) == is_tiny(high.minus(low))
+
+  (top_end, bottom_end) = (ratio.minus(low), ratio.minus(high))
+  limit = Pair { top: 1, bottom: 1_000_000_000_000_000 }
+  same_difference(most, top_end, least)
+  same_gap_sign(most.minus(least), top_end.minus(least), limit)
+  same_difference(least, bottom_end, top_end)
+  same_gap_sign(top_end.minus(least), top_end.minus(bottom_end), limit)
+  prove top_end.minus(bottom_end).gap_to(high.minus(low)) == 0
+  same_gap_sign(top_end.minus(bottom_end), high.minus(low), limit)
 }

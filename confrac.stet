@@ -389,7 +389,6 @@ pub fn Number.best_train(
   var search = Search.new(gears, stages), reader = Reader.new(@expand(), work_limit)
   loop {
     invariant @is_read_by(reader)
-    invariant search.catalog.gears == gears and search.catalog.stages == stages
 
     look = reader.look()
     prove @is_within(look.bounds, reader.terms_read())

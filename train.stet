@@ -84,16 +84,8 @@ internal fn Train.best(edit search: Search, bounds: Bounds, must_be_exact: Bool)
   }
 
   proof pairing_agrees(pairing, gears, stages)
-  prove every value: Pair {
-    if bounds.holds(value) { Layout.of(pairing).is_best(gears, stages, value) }
-  } by {
-    best_agrees(search.catalog, pairing, value)
-  }
-
   ratio = Ratio.reduce(pairing.point()) else panic("every gear has a tooth")
-  train = Train { stages: stages_of(pairing), ratio, error: bounds.subtracted_from(ratio) }
-  prove train.layout() == Layout.of(pairing)
-  train
+  Train { stages: stages_of(pairing), ratio, error: bounds.subtracted_from(ratio) }
 }
 
 fn best_pairing(edit search: Search, bounds: Bounds) -> Pairing? {

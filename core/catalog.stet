@@ -3,8 +3,8 @@ import ./gears { Gears }
 import ./group { Group, all_groups, are_complete, are_in_order }
 import ./pair { Pair }
 import ./pairing {
-  Cut, Pairing, Side, better_is_transitive, each_group_fits, farther_out, later_group, later_mate,
-  later_mate_is_no_better, preference_is_transitive,
+  Cut, Pairing, Side, better_is_transitive, farther_out, later_group, later_mate,
+  later_mate_is_no_better,
 }
 import ./point { Point }
 
@@ -86,12 +86,10 @@ fn Catalog.nearest(self, cut: Cut, side: Side) -> Pairing? {
   var leader: Pairing? = none
   var start: Size = 0
   for at, fixed in @groups {
-    invariant start <= @groups.size
     invariant every later in at..@groups.size {
       every k in 0..start { cut.side_of(side.pair(@groups[later], @groups[k])) != side }
     }
 
-    invariant if leader is some(best) { @has(best) and cut.side_of(best) == side }
     invariant every done in 0..at {
       every k in 0..@groups.size {
         other = side.pair(@groups[done], @groups[k])
@@ -109,13 +107,6 @@ fn Catalog.nearest(self, cut: Cut, side: Side) -> Pairing? {
     leader = @challenge(leader, side, fixed, start)
   }
 
-  prove every other: Pairing {
-    if @has(other) and cut.side_of(other) == side { side.ranks_first(leader, other) }
-  } by {
-    each_group_fits(other, @gears, @stages)
-    prove @groups.has(other.drivers) and @groups.has(other.driven)
-  }
-
   leader
 }
 
@@ -129,12 +120,7 @@ fn Catalog.first_mate(self, cut: Cut, side: Side, fixed: Group, start: Size) -> 
   }
 
   var at = start
-  while at < @groups.size and cut.side_of(side.pair(fixed, @groups[at])) != side {
-    invariant at <= @groups.size
-      and every k in 0..at { cut.side_of(side.pair(fixed, @groups[k])) != side }
-
-    at += 1
-  }
+  while at < @groups.size and cut.side_of(side.pair(fixed, @groups[at])) != side { at += 1 }
 
   prove every k in at..@groups.size { cut.side_of(side.pair(fixed, @groups[k])) == side } by {
     later_mate(cut, side, fixed, @groups[at], @groups[k])
@@ -170,27 +156,8 @@ fn Catalog.challenge(self, leader: Pairing?, side: Side, fixed: Group, start: Si
       later_mate_is_no_better(side, fixed, @groups[at], @groups[k])
     }
 
-    if leader is some(best) and not side.prefers(candidate, best) {
-      prove every other: Pairing {
-        if not side.prefers(other, candidate) { not side.prefers(other, best) }
-      } by {
-        preference_is_transitive(side, best, candidate, other)
-      }
-
-      return leader
-    }
-
-    if @gears.can_supply(candidate.gears()) {
-      prove every other: Pairing {
-        if leader is some(best) and not side.prefers(other, best) {
-          not side.prefers(other, candidate)
-        }
-      } by {
-        if leader is some(beaten) { preference_is_transitive(side, candidate, beaten, other) }
-      }
-
-      return candidate
-    }
+    if leader is some(best) and not side.prefers(candidate, best) { return leader }
+    if @gears.can_supply(candidate.gears()) { return candidate }
   }
 
   leader

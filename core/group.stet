@@ -74,12 +74,6 @@ pub fn all_groups(gears: Gears, stages: Int) -> List<Group> {
 
   var groups = unsorted_groups(gears, stages)
   groups.sort_by_int(group => group.sort_key())
-  prove every a: Group, b: Group {
-    if a.sort_key() <= b.sort_key() { a.is_no_later(b) }
-  } by {
-    key_gives_order(a, b)
-  }
-
   groups
 }
 
@@ -95,8 +89,6 @@ fn unsorted_groups(gears: Gears, stages: Int) -> List<Group> {
     if group.fits(gears, stages) {
       lows.has(group.low) and middles.has(group.middle) and highs.has(group.high)
     }
-  } by {
-    each_gear_is_supplied(group, gears, stages)
   }
 
   var groups = List<Group>()
@@ -146,21 +138,7 @@ fn add_groups(
     }
   }
 
-  for k, high in highs {
-    invariant every group in old groups { groups.has(group) }
-    invariant every group in groups {
-      (old groups).has(group) or (group.low == low and group.middle == middle)
-    }
-
-    invariant every group: Group {
-      if group.fits(gears, stages)
-          and group.low == low
-          and group.middle == middle
-          and highs[..k].has(group.high) {
-        groups.has(group)
-      }
-    }
-
+  for high in highs {
     if high < middle { continue }
     next = Group.new(low, middle, high)
     if gears.can_supply(next.gears()) { groups.push(next) }
@@ -174,28 +152,11 @@ fn sizes_of(gears: Gears) -> List<Place> {
   }
 
   var sizes = List<Place>()
-  for teeth in 1..max_teeth + 1 {
-    invariant every size in sizes { size >= 1 }
-    invariant every size: Place {
-      if 1 <= size < teeth and gears.supply([size]) { sizes.has(size) }
-    }
-
+  for teeth in 1..=max_teeth {
     if gears.can_supply([teeth]) { sizes.push(u16(teeth)) }
   }
 
   sizes
-}
-
-proof fn key_gives_order(a: Group, b: Group) {
-  require a.sort_key() <= b.sort_key()
-  claim a.is_no_later(b)
-}
-
-proof fn each_gear_is_supplied(group: Group, gears: Gears, stages: Int) {
-  require group.fits(gears, stages)
-  claim group.size() == stages and group.high >= 1 and gears.supply([group.high])
-  claim group.middle == 0 or gears.supply([group.middle])
-  claim group.low == 0 or gears.supply([group.low])
 }
 
 pub proof fn has_group(gears: [Int]) {

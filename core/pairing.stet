@@ -1,10 +1,10 @@
 // A train as the search sees it, and how two of them compare.
 part proofs/pairing
 
-import ./closest { Limits, closest, distance, is_closer }
+import ./closest { Limits, closest, is_closer }
 import ./gears { Gears }
 import ./group { Group, max_product }
-import ./pair { Pair, order_is_transitive }
+import ./pair { Pair }
 import ./point { Point }
 
 pub data Pairing { drivers: Group, driven: Group }

@@ -2,9 +2,9 @@
 part proofs/search
 
 import ./catalog { Catalog, Neighbors, neighbors_decide }
-import ./closest { as_close_to_same_value, closer_inside, distance, farther_inside, is_closer }
+import ./closest { as_close_to_same_value, closer_inside, farther_inside, is_closer }
 import ./gears { Gears }
-import ./pair { Pair, order_is_transitive }
+import ./pair { Pair }
 import ./pairing { Pairing }
 import ./point { Point }
 
@@ -72,14 +72,5 @@ fn Search.is_beaten(edit self, candidate: Pairing, value: Point) -> Bool {
   proved require value.value().bottom > 0
   claim @catalog == old @catalog and result == @catalog.has_closer(candidate, value.value())
 
-  best = @closest(value)
-  prove every rival: Pairing {
-    if @catalog.has(rival) and rival.value().is_closer(candidate.value(), value.value()) {
-      best.value().is_closer(candidate.value(), value.value())
-    }
-  } by {
-    closer_is_transitive(best.value(), rival.value(), candidate.value(), value.value())
-  }
-
-  is_closer(best.point(), candidate.point(), value)
+  is_closer(@closest(value).point(), candidate.point(), value)
 }

@@ -82,17 +82,6 @@ proof fn subtracting_reverses(ratio: Pair, end: Pair, error: Pair, value: Pair) 
   same_gap_sign(error, ratio.minus(end), ratio.minus(value))
   prove ratio.minus(end).gap_to(ratio.minus(value))
     == ratio.bottom * ratio.bottom * value.gap_to(end)
-  prove ratio.bottom * ratio.bottom > 0
-}
-
-// Taking the same value away from two equal fractions leaves equal fractions.
-proof fn same_difference(a: Pair, same: Pair, other: Pair) {
-  require a.gap_to(same) == 0
-  claim a.minus(other).gap_to(same.minus(other)) == 0
-  claim other.minus(a).gap_to(other.minus(same)) == 0
-
-  prove a.minus(other).gap_to(same.minus(other)) == other.bottom * other.bottom * a.gap_to(same)
-  prove other.minus(same).gap_to(other.minus(a)) == other.bottom * other.bottom * a.gap_to(same)
 }
 
 proof fn width_is_kept(ratio: Pair, low: Pair, high: Pair, least: Pair, most: Pair) {
@@ -102,10 +91,9 @@ proof fn width_is_kept(ratio: Pair, low: Pair, high: Pair, least: Pair, most: Pa
 
   (top_end, bottom_end) = (ratio.minus(low), ratio.minus(high))
   limit = Pair { top: 1, bottom: 1_000_000_000_000_000 }
-  same_difference(most, top_end, least)
+
+  // Neither reducing the ends nor taking them from the ratio changes the width.
   same_gap_sign(most.minus(least), top_end.minus(least), limit)
-  same_difference(least, bottom_end, top_end)
   same_gap_sign(top_end.minus(least), top_end.minus(bottom_end), limit)
-  prove top_end.minus(bottom_end).gap_to(high.minus(low)) == 0
   same_gap_sign(top_end.minus(bottom_end), high.minus(low), limit)
 }

@@ -18,7 +18,7 @@ spec fn with_term(given: Convergents, term: Int) -> Pair {
 spec fn negated(value: Pair) -> Pair { Pair { top: -value.top, bottom: value.bottom } }
 
 // Its order is that of the distances from one value.
-pub spec fn distance(ratio: Pair, value: Pair) -> Pair {
+spec fn distance(ratio: Pair, value: Pair) -> Pair {
   Pair { top: ratio.gap_to(value).abs(), bottom: ratio.bottom }
 }
 

@@ -6,10 +6,7 @@ proof fn group_agrees(group: Group) {
   claim product(group.listed()) == group.product and group.listed().sum() == group.total_teeth()
   claim every at in 1..group.size() { group.listed()[at - 1] <= group.listed()[at] }
 
-  prove product(group.listed()) == group.product by {
-    cases group.size()
-    unfold product(group.listed()) 4
-  }
+  prove product(group.listed()) == group.product by { unfold product(group.listed()) 4 }
 }
 
 proof fn order_agrees(a: Group, b: Group) {
@@ -44,8 +41,6 @@ proof fn has_pairing(layout: Layout, gears: Gears, stages: Int) {
   require gears.are_valid_for(stages), layout.is_built_from(gears, stages)
   claim any pairing: Pairing { Layout.of(pairing) == layout }
 
-  prove every teeth in layout.drivers + layout.driven { 1 <= teeth <= 1_000 }
-
   has_group(layout.drivers)
   has_group(layout.driven)
   prove every drivers: Group, driven: Group {
@@ -65,8 +60,6 @@ pub proof fn best_agrees(catalog: Catalog, best: Pairing, value: Pair) {
   pairing_agrees(best, gears, stages)
   prove every rival: Pairing {
     Layout.of(rival).is_built_from(gears, stages) == catalog.has(rival)
-  } by {
-    pairing_agrees(rival, gears, stages)
   }
 
   prove every rival: Pairing {

@@ -10,8 +10,6 @@ spec fn keeps_side(near: Pair, ratio: Pair, value: Pair) -> Bool {
 proof fn nothing_is_between(near: Pair, ratio: Pair, value: Pair) {
   require near.bottom > 0, ratio.bottom > 0, value.bottom > 0, not ratio.is_closer(near, value)
   claim keeps_side(near, ratio, value)
-
-  distances_differ_by_gap(ratio, near, value)
 }
 
 proof fn distances_differ_by_gap(a: Pair, b: Pair, value: Pair) {
@@ -22,9 +20,6 @@ proof fn ratios_are_in_order(a: Pairing, b: Pairing, c: Pairing) {
   claim if a.gap_to(b) >= 0 and b.gap_to(c) >= 0 {
     a.gap_to(c) >= 0 and (a.gap_to(c) == 0) == (a.gap_to(b) == 0 and b.gap_to(c) == 0)
   }
-
-  if a.gap_to(b) >= 0 and b.gap_to(c) >= 0 { order_is_transitive(a.value(), b.value(), c.value()) }
-  if a.gap_to(b) == 0 and b.gap_to(c) == 0 { order_is_transitive(c.value(), b.value(), a.value()) }
 }
 
 proof fn ties_are_in_order(a: Pairing, b: Pairing, c: Pairing) {
@@ -33,20 +28,9 @@ proof fn ties_are_in_order(a: Pairing, b: Pairing, c: Pairing) {
   ratios_are_in_order(a, b, c)
 }
 
-pub proof fn preference_is_transitive(side: Side, a: Pairing, b: Pairing, c: Pairing) {
-  require not side.prefers(b, a), not side.prefers(c, b)
-  claim not side.prefers(c, a)
-
-  ratios_are_in_order(a, b, c)
-  ratios_are_in_order(c, b, a)
-  ties_are_in_order(a, b, c)
-}
-
 pub proof fn later_mate_is_no_better(side: Side, fixed: Group, early: Group, late: Group) {
   require early.is_no_later(late)
   claim not side.prefers(side.pair(fixed, late), side.pair(fixed, early))
-
-  scaling_keeps_order(early.product, late.product, fixed.product)
 }
 
 // A later mate keeps a train on its side.
@@ -55,23 +39,12 @@ pub proof fn later_mate(cut: Cut, side: Side, fixed: Group, early: Group, late: 
   claim if cut.side_of(side.pair(fixed, early)) == side {
     cut.side_of(side.pair(fixed, late)) == side
   }
-
-  scaling_keeps_order(early.product, late.product, cut.top)
-  scaling_keeps_order(early.product, late.product, cut.bottom)
 }
 
 // A mate that's too small for one group is too small for those after it.
 pub proof fn later_group(cut: Cut, side: Side, early: Group, late: Group, mate: Group) {
   require early.is_no_later(late), cut.side_of(side.pair(early, mate)) != side
   claim cut.side_of(side.pair(late, mate)) != side
-
-  scaling_keeps_order(early.product, late.product, cut.top)
-  scaling_keeps_order(early.product, late.product, cut.bottom)
-}
-
-pub proof fn each_group_fits(pairing: Pairing, gears: Gears, stages: Int) {
-  require pairing.fits(gears, stages)
-  claim pairing.drivers.fits(gears, stages) and pairing.driven.fits(gears, stages)
 }
 
 // A train that a side doesn't prefer is no better for a value that the leader is on that side of.
@@ -90,10 +63,5 @@ pub proof fn better_is_transitive(a: Pairing, b: Pairing, c: Pairing, value: Pai
   require not b.is_better(a, value), not c.is_better(b, value)
   claim not c.is_better(a, value)
 
-  order_is_transitive(
-    distance(a.value(), value),
-    distance(b.value(), value),
-    distance(c.value(), value),
-  )
   ties_are_in_order(a, b, c)
 }

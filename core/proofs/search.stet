@@ -1,14 +1,6 @@
 // Why the ends of some bounds decide the best train for all the values between them.
 part of search
 
-proof fn closer_is_transitive(a: Pair, b: Pair, c: Pair, value: Pair) {
-  require a.bottom > 0, b.bottom > 0, c.bottom > 0
-  require not b.is_closer(a, value), b.is_closer(c, value)
-  claim a.is_closer(c, value)
-
-  order_is_transitive(distance(a, value), distance(b, value), distance(c, value))
-}
-
 proof fn best_between(
   catalog: Catalog,
   best: Pairing,

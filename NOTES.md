@@ -1,7 +1,9 @@
 # Notes
 
 ## Open questions
-None.
+- **Do a train's ten seconds cover every value?** They're taken to cover any stages and gears, for a
+  value such as √2 + 1/3. Reading the value takes as long as its steps do, and an exact error needs
+  every term, so a finite list of over 20,000 terms takes longer.
 
 ## Rules that must always hold
 1. A term that I'm given is the true next term of my number, so it's never taken back.

@@ -132,7 +132,7 @@ square roots take under a second. The work limit counts terms and not time, and 
 than the last: √2 × √2 takes 6 ms to read 1,000 terms, and 6 s to read 20,000.
 
 Three stages for √2 + 1/3 take about 15 ms from 12 to 127 teeth, and 0.2 s and 70 MB from 256 sizes.
-An exact error takes every term of a finite input, and 10,000 terms add a second or two.
+An exact error takes every term of a finite input: 1.5 s for 10,000 terms, and 10 s for 20,000.
 
 A number that's used twice is copied and worked out twice, unless it's made only of ratios. So each
 `x = x.add(x)` doubles the size, and after 14 of them a term takes over half a minute.
@@ -173,21 +173,38 @@ That last step, to an irrational value itself, isn't checked by the prover.
 - It keeps to its work limit for each term. It only gives up when one has used all of that, and then
   its bounds are true, and are either `:unbounded` or hold two values with different best ratios.
 
+**`best_train`** (confrac.stet, with the rules in core/layout.stet)
+- Its train has the stages that you asked for, in rising order, and can be built from your gears.
+  No other such train is closer to the value or wins the tie.
+- The train's ratio equals that of its gears, and the bounds on its error contain the true error.
+  They're exact for finite inputs, and otherwise exact or at most 1/10^15 apart.
+- It refuses just the requests that aren't allowed, and reads no term for them. Checking a request
+  never panics.
+- It gives no train for a division by zero, and reports one only if there's no value.
+- It keeps to its work limit for each term. It only gives up when one has used all of that, and then
+  its bounds are true, and are either too wide for the error or hold two values with different best
+  trains.
+
 ## What's checked at run time
 The proofs cover the calls that return, and rely on the claims of `big`. These are checked on every
 call, and would panic:
 - `big`'s greatest common divisor does divide, and its whole square root is right.
 - The bounds' denominators have the right sign.
 - Your rule's terms are at least 1.
+- A request that's allowed has some train, and the search's numbers fit their types.
 
 Running out of stack on a very deep expression, or out of memory, isn't ruled out.
 
 ## What's only tested
-Most of these are compared with schoolbook fractions on generated expressions (tests/model.tests).
+Most of these are compared with schoolbook fractions on generated expressions (tests/model.tests),
+and trains with a model that tries every one (tests/train_model.tests).
 - With endless inputs, the bounds close in and never widen.
 - They close in about as fast as if every input were read in turn (tests/reading.tests).
 - Resuming in small steps gives what one large step does.
-- The bounds' ends, and a `Ratio` that you make, are in lowest terms.
+- The bounds' ends, a train's ratio and a `Ratio` that you make are in lowest terms.
 - `best_ratio` comes to an end, and reads at most twice what its answer needs.
+- `best_train` comes to an end, a large work limit costs it little, and its largest requests take
+  under ten seconds (test/largest_trains.stet).
 - The default work limit is 1,000, and a rule is only asked for the terms that are read.
-- Which `InvalidTerms` a call fails with, the messages and `to_float`.
+- Which `InvalidTerms` or `InvalidRequest` a call fails with, the messages, how a train prints and
+  `to_float`.

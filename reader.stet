@@ -20,6 +20,8 @@ pub spec fn Reader.may_be(self, value: Pair, depth: Int) -> Bool {
 pub spec fn Reader.may_divide_by_zero(self, depth: Int) -> Bool { @rest.may_divide_by_zero(depth) }
 
 pub fn Reader.new(take start: Expansion, work_limit: Size) -> Reader {
+  claim result.work_limit == work_limit and result.work_left == work_limit
+
   Reader { rest: start, work_limit, work_left: work_limit }
 }
 

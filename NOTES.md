@@ -1,9 +1,8 @@
 # Notes
 
 ## Open questions
-- **Do a train's ten seconds cover every value?** They're taken to cover any stages and gears, for a
-  value such as √2 + 1/3. Reading the value takes as long as its steps do, and an exact error needs
-  every term, so a finite list of over 20,000 terms takes longer.
+- **Should an exact value that needs more places still say `exactly`?** It's taken not to, since
+  `exactly 0.333` leaves out 1/3, and rule 2 forbids that. It prints as `between 0.333 and 0.334`.
 
 ## Rules that must always hold
 1. A term that I'm given is the true next term of my number, so it's never taken back.
@@ -17,6 +16,9 @@
 8. A train that I'm given can be built from the gears that I allowed, and no other such train is
    closer to the true value or wins the tie.
 9. A train's ratio is the ratio of its gears, and the bounds on its error contain the true error.
+10. A decimal has just the places that I asked for, and is less than one unit in its last place from
+    the fraction that it stands for.
+11. Asking for decimals reads no term, and changes no answer.
 
 ## Other rules
 - The work limit applies to finite inputs too. A long list of terms may take several steps to settle
@@ -54,3 +56,12 @@
   bounds are. A part that's exact as soon as it's made, such as √4 or 0 × √2, counts as finite.
 - A request for a train with several faults is refused for the first of these: the stages, a tooth
   count, and then the range's order or size, or the box's size.
+- A train's ten seconds cover any stages and gears, and not the time that it takes to read a very
+  long value.
+- A decimal is a minus sign if it's below zero, a whole part of at least one digit, a point, and
+  exactly the places asked for. With 0 places there's no point. If all its digits are zero, it has
+  no minus sign.
+- A ratio's decimal is the nearest, and a half goes away from zero.
+- Rules 2 and 9 hold for bounds in decimals too. So the low end is rounded down and the high end up,
+  and an exact value that doesn't fit the places is `between` the decimals on either side of it.
+- Places run from 0 to 1,000. Any other number fails, even for unbounded bounds, and never panics.

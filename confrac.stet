@@ -7,6 +7,7 @@ pub module
 
 import ./bounds
 import ./core/closest { Limits }
+import ./core/decimals
 import ./core/form { Operator }
 import ./core/gears
 import ./core/node { Node }
@@ -24,6 +25,7 @@ pub type Bounds = bounds.Bounds
 pub type DivisionByZero = ratio.DivisionByZero
 pub type Expansion = expansion.Expansion
 pub type Gears = gears.Gears
+pub type InvalidPlaces = decimals.InvalidPlaces
 pub type InvalidRequest = gears.InvalidRequest
 pub type InvalidTerms = pattern.InvalidTerms
 pub type Limit = closest.Limit

@@ -1,5 +1,6 @@
 // The ratios that users see, which are always in lowest terms.
 import big { Integer }
+import ./core/decimals { InvalidPlaces, Places, check_places, decimal_text }
 import ./core/pair { Pair }
 import ./core/point { Point }
 
@@ -44,6 +45,18 @@ pub fn Ratio.compare(self, other: Ratio) -> Int {
 
 // Returns the nearest float, or none if the ratio is too large for one.
 pub fn Ratio.to_float(self) -> F64? { @numerator.divide_to_float(@denominator) }
+
+// Returns the nearest decimal with this many places, from 0 to 1,000. A half goes away from zero.
+pub fn Ratio.to_decimal(self, places: Int) -> Text fails InvalidPlaces {
+  checked = check_places(places)
+  decimal_text(@to_units(checked, :half_up), checked)
+}
+
+// Returns the ratio times 10^places, rounded to a whole number.
+internal fn Ratio.to_units(self, places: Places, rounding: Round) -> Integer {
+  scaled = @numerator.mul(Integer.from_int(10).pow(places))
+  scaled.div_rounded(@denominator, rounding) else panic("a denominator isn't zero")
+}
 
 internal fn Ratio.point(self) -> Point { Point { top: @numerator, bottom: @denominator } }
 

@@ -1,5 +1,6 @@
 import confrac {
-  Bounds, DivisionByZero, InvalidRequest, InvalidTerms, NegativeSquare, Ratio, Unsettled,
+  Bounds, DivisionByZero, InvalidPlaces, InvalidRequest, InvalidTerms, NegativeSquare, Ratio,
+  Unsettled,
 }
 
 expect "{DivisionByZero {}}" == "division by zero"
@@ -14,6 +15,7 @@ expect "{InvalidRequest.reversed_range}" == "the range's least is above its most
 expect "{InvalidRequest.too_many_sizes}" == "a range has at most 256 sizes"
 expect "{InvalidRequest.too_many_gears}" == "a box has at most 50 gears"
 expect "{InvalidRequest.too_few_gears}" == "a box needs two gears for each stage"
+expect "{InvalidPlaces { places: -1 }}" == "a decimal has 0 to 1000 places, not -1"
 
 test "an unsettled search shows its bounds" {
   bounds = Bounds.between(Ratio(1, 3), Ratio(2, 3))

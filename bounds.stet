@@ -3,6 +3,7 @@ part proofs/bounds
 
 import ./core/closest { Limits, best_for_same_value, best_is_reduced, closest, closest_between }
 import ./core/convergents { Convergents }
+import ./core/decimals { InvalidPlaces, check_places, decimal_text }
 import ./core/pair { Pair, order_is_transitive }
 import ./core/point { Point }
 import ./core/range { Range }
@@ -39,6 +40,25 @@ pub fn Bounds.contains(self, value: Ratio) -> Bool {
     :exactly(exact) => value.compare(exact) == 0
     :between(low, high) => low.compare(value) < 0 and value.compare(high) < 0
     :unbounded => true
+  }
+}
+
+// Returns the bounds in decimals with this many places, from 0 to 1,000. The ends are rounded
+// outward, so that they still contain the true value. For the same reason, an exact value that
+// needs more places is `between` the decimals on either side of it.
+pub fn Bounds.to_decimal(self, places: Int) -> Text fails InvalidPlaces {
+  checked = check_places(places)
+  (low, high) = match self {
+    :exactly(value) => (value, value)
+    :between(low, high) => (low, high)
+    :unbounded => return "unbounded"
+  }
+
+  (least, most) = (low.to_units(checked, :floor), high.to_units(checked, :ceiling))
+  if self is :exactly(_) and least.compare(most) == 0 {
+    "exactly {decimal_text(least, checked)}"
+  } else {
+    "between {decimal_text(least, checked)} and {decimal_text(most, checked)}"
   }
 }
 

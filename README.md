@@ -2,7 +2,7 @@
 Exact arithmetic on continued fractions, for anyone who needs the best small ratio for a value such
 as √2 + 1/3. It combines numbers by Gosper's method, and gives the result one certain term at a
 time, each with a better ratio and with bounds on the true value. It also chooses whole
-[gear trains](#gear-trains).
+[gear trains](#gear-trains), and shows ratios and bounds as [decimals](#decimals).
 
 Add it to a Stet project with `stet add PATH local/confrac`, where PATH is this folder.
 
@@ -125,6 +125,42 @@ all, then to the smaller ratio, the smaller drivers and the smaller driven gears
 Like `best_ratio`, it needs only the bounds, and takes a `work_limit` for each term. If a term uses
 that up before the train and its error are both settled, it fails with `Unsettled`, which has the
 bounds on the value. No limit is enough for √2 × √2 × 5/8 if 5/4 is midway between the best two.
+
+## Decimals
+Ratios, bounds and trains print as fractions. To get a ratio or any bounds in decimals, call
+`to_decimal(places)`.
+
+```stet
+import local/confrac { Number }
+
+fn main() {
+  wanted = Number.sqrt(2).add(Number.ratio(1, 3))
+  train = wanted.best_train(stages: 3, gears: :range(12, 127))
+  Console.print("{train}")
+  Console.print("ratio: {train.ratio.to_decimal(places: 9)}")
+  Console.print("error: {train.error.to_decimal(places: 15)}")
+}
+```
+```text
+95/67 x 121/104 x 125/118 = 1436875/822224
+ratio: 1.747546897
+error: between 0.000000001489469 and 0.000000001489470
+```
+To run that here, use `stet run demo/decimals.stet`.
+
+A ratio is rounded to the nearest, and a half goes away from zero. **Bounds are rounded outward,** so
+they still contain the true value, and they only say `exactly` if every digit fits.
+
+| As fractions | To 3 places |
+|-|-|
+| `2/3` | `0.667` |
+| `between 2/3 and 5/6` | `between 0.666 and 0.834` |
+| `exactly -1/4` | `exactly -0.250` |
+| `exactly 1/25400` | `between 0.000 and 0.001` |
+| `unbounded` | `unbounded` |
+
+Places run from 0 to 1,000, and any other number fails with `InvalidPlaces`. No term is read, so
+more places don't make the bounds themselves any closer.
 
 ## Speed
 A hundred terms of √2 + √3 take about 2 ms, and 3,000 take a second. Twenty terms of a sum of 100

@@ -3,7 +3,7 @@ part proofs/bounds
 
 import ./core/closest { Limits, best_for_same_value, best_is_reduced, closest, closest_between }
 import ./core/convergents { Convergents }
-import ./core/decimals { InvalidPlaces, check_places, decimal_text }
+import ./core/decimals { InvalidPlaces, check_places, decimal_text, decimal_value, is_decimal }
 import ./core/pair { Pair, order_is_transitive }
 import ./core/point { Point }
 import ./core/range { Range }
@@ -43,10 +43,47 @@ pub fn Bounds.contains(self, value: Ratio) -> Bool {
   }
 }
 
+// The text is a decimal that equals the value.
+spec fn is_decimal_at(text: [u8], places: Int, value: Pair) -> Bool {
+  is_decimal(text, places) and decimal_value(text, places).gap_to(value) == 0
+}
+
+// Each text is a decimal that's less than a unit from its end of the bounds, and every value that's
+// within the bounds is between the two.
+spec fn Bounds.are_enclosed_by(self, least: [u8], most: [u8], places: Int) -> Bool {
+  (low, high) = match self {
+    :exactly(exact) => (exact.value(), exact.value())
+    :between(low, high) => (low.value(), high.value())
+    :unbounded => return false
+  }
+
+  (from, to) = (decimal_value(least, places), decimal_value(most, places))
+  is_decimal(least, places)
+    and is_decimal(most, places)
+    and 0 <= from.gap_to(low) < low.bottom
+    and 0 <= high.gap_to(to) < high.bottom
+    and every value: Pair {
+      if @holds(value) { value.is_between(from, to) }
+    }
+}
+
+spec fn Bounds.are_shown_by(self, text: [u8], places: Int) -> Bool {
+  if self is :unbounded { return text == "unbounded" }
+  (self is :exactly(exact) and any shown: Text {
+    text == "exactly {shown}" and is_decimal_at(shown, places, exact.value())
+  })
+    or any least: Text, most: Text {
+      text == "between {least} and {most}" and @are_enclosed_by(least, most, places)
+    }
+}
+
 // Returns the bounds in decimals with this many places, from 0 to 1,000. The ends are rounded
 // outward, so that they still contain the true value. For the same reason, an exact value that
 // needs more places is `between` the decimals on either side of it.
 pub fn Bounds.to_decimal(self, places: Int) -> Text fails InvalidPlaces {
+  claim succeeds == (0 <= places <= 1_000)
+  claim if succeeds { @are_shown_by(result, places) }
+
   checked = check_places(places)
   (low, high) = match self {
     :exactly(value) => (value, value)
@@ -55,11 +92,23 @@ pub fn Bounds.to_decimal(self, places: Int) -> Text fails InvalidPlaces {
   }
 
   (least, most) = (low.to_units(checked, :floor), high.to_units(checked, :ceiling))
+  (from, to) = (decimal_text(least, checked), decimal_text(most, checked))
   if self is :exactly(_) and least.compare(most) == 0 {
-    "exactly {decimal_text(least, checked)}"
-  } else {
-    "between {decimal_text(least, checked)} and {decimal_text(most, checked)}"
+    prove is_decimal_at(from, places, low.value())
+    return "exactly {from}"
   }
+
+  spec (below, above) = (decimal_value(from, places), decimal_value(to, places))
+  proof if self is :exactly(_) { neighbors_differ(below, low.value(), above) }
+  prove every value: Pair {
+    if @holds(value) { value.is_between(below, above) }
+  } by {
+    order_is_transitive(below, low.value(), value)
+    order_is_transitive(value, high.value(), above)
+  }
+
+  prove @are_enclosed_by(from, to, places)
+  "between {from} and {to}"
 }
 
 // The low end is below the high one.

@@ -1,6 +1,8 @@
 // The ratios that users see, which are always in lowest terms.
 import big { Integer }
-import ./core/decimals { InvalidPlaces, Places, check_places, decimal_text }
+import ./core/decimals {
+  InvalidPlaces, Places, check_places, decimal_text, decimal_value, is_decimal,
+}
 import ./core/pair { Pair }
 import ./core/point { Point }
 
@@ -46,8 +48,21 @@ pub fn Ratio.compare(self, other: Ratio) -> Int {
 // Returns the nearest float, or none if the ratio is too large for one.
 pub fn Ratio.to_float(self) -> F64? { @numerator.divide_to_float(@denominator) }
 
+// `shown` is within half of 1/shown.bottom of the value, and at a half it's the farther from zero.
+spec fn is_nearest(shown: Pair, value: Pair) -> Bool {
+  twice_gap = 2 * shown.gap_to(value).abs()
+  twice_gap < value.bottom
+    or (twice_gap == value.bottom
+      and shown.top.abs() * value.bottom > value.top.abs() * shown.bottom)
+}
+
 // Returns the nearest decimal with this many places, from 0 to 1,000. A half goes away from zero.
 pub fn Ratio.to_decimal(self, places: Int) -> Text fails InvalidPlaces {
+  claim succeeds == (0 <= places <= 1_000)
+  claim if succeeds {
+    is_decimal(result, places) and is_nearest(decimal_value(result, places), @value())
+  }
+
   checked = check_places(places)
   decimal_text(@to_units(checked, :half_up), checked)
 }

@@ -1,4 +1,5 @@
-// Why the ends of a tail's range give the ends of the whole number's, and of an error's.
+// Why the ends of a tail's range give the ends of the whole number's, and of an error's, and why
+// rounding them outward loses no value.
 part of bounds
 
 spec fn is_end(unreduced: Pair, end: Pair) -> Bool {
@@ -96,4 +97,13 @@ proof fn width_is_kept(ratio: Pair, low: Pair, high: Pair, least: Pair, most: Pa
   same_gap_sign(most.minus(least), top_end.minus(least), limit)
   same_gap_sign(top_end.minus(least), top_end.minus(bottom_end), limit)
   same_gap_sign(top_end.minus(bottom_end), high.minus(low), limit)
+}
+
+// If a value is rounded down and up to different numbers of units, it's neither of them.
+proof fn neighbors_differ(below: Pair, value: Pair, above: Pair) {
+  require below.bottom == above.bottom, below.top != above.top
+  require 0 <= below.gap_to(value) < value.bottom, 0 <= value.gap_to(above) < value.bottom
+  claim below.gap_to(value) > 0 and value.gap_to(above) > 0
+
+  prove below.gap_to(value) + value.gap_to(above) == (above.top - below.top) * value.bottom
 }

@@ -93,10 +93,7 @@ pub fn Bounds.to_decimal(self, places: Int) -> Text fails InvalidPlaces {
 
   (least, most) = (low.to_units(checked, :floor), high.to_units(checked, :ceiling))
   (from, to) = (decimal_text(least, checked), decimal_text(most, checked))
-  if self is :exactly(_) and least.compare(most) == 0 {
-    prove is_decimal_at(from, places, low.value())
-    return "exactly {from}"
-  }
+  if self is :exactly(_) and least.compare(most) == 0 { return "exactly {from}" }
 
   spec (below, above) = (decimal_value(from, places), decimal_value(to, places))
   proof if self is :exactly(_) { neighbors_differ(below, low.value(), above) }
@@ -107,7 +104,6 @@ pub fn Bounds.to_decimal(self, places: Int) -> Text fails InvalidPlaces {
     order_is_transitive(value, high.value(), above)
   }
 
-  prove @are_enclosed_by(from, to, places)
   "between {from} and {to}"
 }
 

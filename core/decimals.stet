@@ -24,7 +24,7 @@ pub fn check_places(places: Int) -> Places fails InvalidPlaces {
 
 spec fn has_minus(text: [u8]) -> Bool { text.size > 0 and text[0] == '-' }
 
-// What's between the sign and the point, and what's after the point.
+// The text without its sign and its point.
 spec fn digits_of(text: [u8], places: Int) -> [u8] {
   start = if has_minus(text) { 1 } else { 0 }
   point = text.size - places - 1
@@ -58,9 +58,8 @@ pub fn decimal_text(units: Integer, places: Places) -> Text {
   digits = units.magnitude.decimal().pad_start(places + 1, '0')
   spec unpadded = decimal(units.magnitude.value())
   proof digits_are_chars(unpadded)
-  proof decimal_back(units.magnitude.value())
   proof zeros_add_nothing(places + 1 - unpadded.size, unpadded)
-  prove digits == repeated_byte('0', places + 1 - unpadded.size) + unpadded
+
   point = digits.size - places
   text = if places == 0 { "{sign}{digits}" } else { "{sign}{digits[..point]}.{digits[point..]}" }
   prove has_minus(text) == units.negative

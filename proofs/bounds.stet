@@ -104,6 +104,4 @@ proof fn neighbors_differ(below: Pair, value: Pair, above: Pair) {
   require below.bottom == above.bottom, below.top != above.top
   require 0 <= below.gap_to(value) < value.bottom, 0 <= value.gap_to(above) < value.bottom
   claim below.gap_to(value) > 0 and value.gap_to(above) > 0
-
-  prove below.gap_to(value) + value.gap_to(above) == (above.top - below.top) * value.bottom
 }

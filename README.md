@@ -170,6 +170,8 @@ than the last: √2 × √2 takes 6 ms to read 1,000 terms, and 6 s to read 20,0
 Three stages for √2 + 1/3 take about 15 ms from 12 to 127 teeth, and 0.2 s and 70 MB from 256 sizes.
 An exact error takes every term of a finite input: 1.5 s for 10,000 terms, and 10 s for 20,000.
 
+A ratio of 100,000 digits takes under 10 ms to write to 1,000 places.
+
 A number that's used twice is copied and worked out twice, unless it's made only of ratios. So each
 `x = x.add(x)` doubles the size, and after 14 of them a term takes over half a minute.
 
@@ -221,6 +223,16 @@ That last step, to an irrational value itself, isn't checked by the prover.
   its bounds are true, and are either too wide for the error or hold two values with different best
   trains.
 
+**`to_decimal`** (ratio.stet and bounds.stet, with the rules for the text in core/decimals.stet)
+- Each decimal in the text has just the places that you asked for, at least one digit before them,
+  and no needless zero or minus sign. It's less than one unit in its last place from its fraction.
+- A ratio's decimal is the nearest, and a half goes away from zero.
+- Bounds in decimals contain every value that the bounds do. They say `exactly` just when the value
+  is exact and equals the decimal, and `unbounded` just when the bounds are.
+- It fails just when the places are outside 0 to 1,000. Checking them never panics.
+
+It can't read a term or change an answer, since it only reads a ratio or bounds, which hold no input.
+
 ## What's checked at run time
 The proofs cover the calls that return, and rely on the claims of `big`. These are checked on every
 call, and would panic:
@@ -242,5 +254,7 @@ and trains with a model that tries every one (tests/train_model.tests).
 - `best_train` comes to an end, a large work limit costs it little, and its largest requests take
   under ten seconds (test/largest_trains.stet).
 - The default work limit is 1,000, and a rule is only asked for the terms that are read.
-- Which `InvalidTerms` or `InvalidRequest` a call fails with, the messages, how a train prints and
-  `to_float`.
+- `to_decimal` gives its answer without a panic, even for a ratio of 100,000 digits
+  (tests/decimal_model.tests, test/largest_decimals.stet).
+- Which `InvalidTerms`, `InvalidRequest` or `InvalidPlaces` a call fails with, the messages, how a
+  train prints and `to_float`.

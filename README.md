@@ -180,9 +180,13 @@ roots takes 0.05 s that way, and 3 s as a running total. Adding 1/3 to a root 10
 second, and 40,000 times takes 360 MB. Somewhere past 200,000 deep, a step panics for lack of stack.
 
 ## What's proved
-The proofs are about fractions. They hold for every fraction that agrees with enough of the inputs'
-terms. Those fractions close in on the true value, or are the true value if the inputs are finite.
-That last step, to an irrational value itself, isn't checked by the prover.
+With finite inputs, the proofs are about the true value. For an endless input, they hold for every
+fraction that begins with enough of its terms. Those fractions close in on the true value, but the
+prover doesn't check that last step.
+
+**With an endless input, it's proved that an answer is right, and not that you get one.** Nothing is
+proved about which input is read next. So a call may stay unsettled, or not report a division by
+zero, even though reading another input would settle it.
 
 **Numbers** (confrac.stet)
 - A whole number, a ratio or a finite list has the value that you asked for.
@@ -194,22 +198,27 @@ That last step, to an irrational value itself, isn't checked by the prover.
 **Steps,** for any expression, and any run of steps and work limits (proved.stet, expansion.stet)
 - Every term that's given is the value's next term, so none is ever taken back.
 - The bounds contain the value. They're only `:unbounded` while the terms read allow a division by
-  zero or set no limit on one side, and never on a step that gives a term.
+  zero or set no limit on one side. A step that gives a term always has bounds.
 - The ratio is the value of the terms so far, in lowest terms, and closer than the one before.
-- `:finished` is only said when no terms are left, and `DivisionByZero` only if there's no value.
-- A division by zero never gives a term, a ratio or bounds.
+- A step only says `:finished` when no terms are left.
+- A division by zero never gives a term, a ratio or bounds. A number that has a value never fails
+  with `DivisionByZero`.
 - A step reads no more input terms than its work limit, and is only unsettled when it has read that
   many. `terms_read` counts them all.
 - A step only reads, or is unsettled, while the input terms so far allow two different next terms
-  or a division by zero. An input that's used twice counts as two.
+  or a division by zero. An input that's used twice counts as two unrelated ones, as in √2 - √2.
 - If the inputs are fractions and finite lists, stepping with a work limit of 1 or more comes to an
   end. It gives the exact answer as its ratio and its bounds, or fails if it divides by zero.
 
+**Both `best_ratio` and `best_train`** (confrac.stet)
+- A division by zero never gives an answer. A number that has a value never fails with
+  `DivisionByZero`.
+- Each term keeps to the work limit. They only fail with `Unsettled` when a term has used all of it,
+  and the bounds in that failure contain the value.
+
 **`best_ratio`** (confrac.stet)
 - Its answer is within the limits, and no ratio within them is closer or wins a tie.
-- It gives no answer for a division by zero, and reports one only if there's no value.
-- It keeps to its work limit for each term. It only gives up when one has used all of that, and then
-  its bounds are true, and are either `:unbounded` or hold two values with different best ratios.
+- It's only unsettled if the bounds are `:unbounded`, or hold two values with different best ratios.
 
 **`best_train`** (confrac.stet, with the rules in core/layout.stet)
 - Its train has the stages that you asked for, in rising order, and can be built from your gears.
@@ -218,10 +227,8 @@ That last step, to an irrational value itself, isn't checked by the prover.
   They're exact for finite inputs, and otherwise exact or at most 1/10^15 apart.
 - It refuses just the requests that aren't allowed, and reads no term for them. Checking a request
   never panics.
-- It gives no train for a division by zero, and reports one only if there's no value.
-- It keeps to its work limit for each term. It only gives up when one has used all of that, and then
-  its bounds are true, and are either too wide for the error or hold two values with different best
-  trains.
+- It's only unsettled if the bounds hold two values with different best trains, or are too wide for
+  the error. For finite inputs, any bounds that aren't exact are too wide.
 
 **`to_decimal`** (ratio.stet and bounds.stet, with the rules for the text in core/decimals.stet)
 - Each decimal in the text has just the places that you asked for, at least one digit before them,
@@ -231,7 +238,8 @@ That last step, to an irrational value itself, isn't checked by the prover.
   is exact and equals the decimal, and `unbounded` just when the bounds are.
 - It fails just when the places are outside 0 to 1,000. Checking them never panics.
 
-It can't read a term or change an answer, since it only reads a ratio or bounds, which hold no input.
+That `to_decimal` reads no term and changes no answer needs no proof. It only looks at a ratio or
+bounds, and those hold no input.
 
 ## What's checked at run time
 The proofs cover the calls that return, and rely on the claims of `big`. These are checked on every
@@ -247,7 +255,8 @@ Running out of stack on a very deep expression, or out of memory, isn't ruled ou
 Most of these are compared with schoolbook fractions on generated expressions (tests/model.tests),
 and trains with a model that tries every one (tests/train_model.tests).
 - With endless inputs, the bounds close in and never widen.
-- They close in about as fast as if every input were read in turn (tests/reading.tests).
+- They close in about as fast as if every input were read in turn (tests/reading.tests). That test
+  has no finite inputs.
 - Resuming in small steps gives what one large step does.
 - The bounds' ends, a train's ratio and a `Ratio` that you make are in lowest terms.
 - `best_ratio` comes to an end, and reads at most twice what its answer needs.
@@ -256,5 +265,5 @@ and trains with a model that tries every one (tests/train_model.tests).
 - The default work limit is 1,000, and a rule is only asked for the terms that are read.
 - `to_decimal` gives its answer without a panic, even for a ratio of 100,000 digits
   (tests/decimal_model.tests, test/largest_decimals.stet).
-- Which `InvalidTerms`, `InvalidRequest` or `InvalidPlaces` a call fails with, the messages, how a
-  train prints and `to_float`.
+- Which `InvalidTerms`, `InvalidRequest` or `InvalidPlaces` a call fails with, the messages,
+  `to_float`, and how ratios, bounds and trains print as fractions.

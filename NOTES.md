@@ -19,6 +19,8 @@
 10. A decimal has just the places that I asked for, and is less than one unit in its last place from
     the fraction that it stands for.
 11. Asking for decimals reads no term, and changes no answer.
+12. If reading every input in turn would settle a term or show a division by zero, then resuming
+    does too, whichever way round I write it.
 
 ## Other rules
 - The work limit applies to finite inputs too. A long list of terms may take several steps to settle
@@ -26,9 +28,10 @@
 - An unsettled step returns the last ratio that was given, or none before the first term.
 - A term is certain when the input terms read so far settle it, whatever terms follow. An input
   that's used twice counts as two, so √2 - √2 isn't known to be zero.
-- A zero divisor may go unreported while another divisor can't be told from zero. With
-  z = √2 × √2 - 2 and t = [0; 3], 1/z + 1/(t - t) stays unsettled and unbounded, but 1/(t - t) + 1/z
-  fails.
+- A divisor that's found to be zero fails even if what it divides has a divisor that can't be told
+  from zero. With z = √2 - √2, (1 ÷ z) ÷ 0 is a division by zero.
+- The order of the reads may depend on which way round an expression is written, and so may a step's
+  bounds and its count of reads.
 - `best_ratio` goes by the bounds alone, so it never answers while they're `:unbounded`, even if a
   limit on one side would settle it.
 - No expression is refused for its size. A number that's used twice is copied, and a very deep

@@ -1,12 +1,14 @@
 // What a form's values at the ends of its operands' ranges say about all the values in between.
 part proofs/corners, proofs/reach
 
+import big { Integer }
 import ./form { Form }
 import ./pair { Pair, order_is_transitive, order_passes_through }
 import ./point { Point }
 import ./range { Mark, Range }
 
-pub type Side = left | right
+// Which of an operation's operands need to be read.
+pub type Need = left | right | both
 
 // The form's value at each pair of marks, with a row for each of the left operand's.
 pub type Corners {
@@ -213,9 +215,9 @@ fn Corners.span(self, finite: Size) -> Range {
 //
 // Going by an operand's whole width would have a running total read until it's as narrow as the one
 // input that's added next, so each operation would double the precision asked of those before it.
-pub fn Corners.wider_side(self, left_inputs: Size, right_inputs: Size) -> Side {
+pub fn Corners.need(self, left_inputs: Size, right_inputs: Size) -> Need {
   claim if @rows > 1 or @columns > 1 {
-    if result is :left { @rows > 1 } else { @columns > 1 }
+    (result is :right or @rows > 1) and (result is :left or @columns > 1)
   }
 
   // An exact operand has the fewest marks, and one that could be anywhere has the most.
@@ -230,19 +232,34 @@ pub fn Corners.wider_side(self, left_inputs: Size, right_inputs: Size) -> Side {
   if signs_differ(low_low, low_high) or signs_differ(high_low, high_high) { return :right }
   if signs_differ(low_low, high_low) or signs_differ(low_high, high_high) { return :left }
 
+  by_left = [Edge(low_low, high_low), Edge(low_high, high_high)]
+  by_right = [Edge(low_low, low_high), Edge(high_low, high_high)]
+
+  // In a product of two numbers that could each be zero, reading either one narrows all four edges
+  // alike. So the widths would choose the same one for ever, though the other may be exactly zero.
+  if turns_around(by_left) and turns_around(by_right) { return :both }
+
   // Rather than divide each width by its own count, this multiplies it by the other's.
-  by_left =
-    max(gap_bits(low_low, high_low, right_inputs), gap_bits(low_high, high_high, right_inputs))
-  by_right =
-    max(gap_bits(low_low, low_high, left_inputs), gap_bits(high_low, high_high, left_inputs))
-  if by_left >= by_right { :left } else { :right }
+  if widest(by_left, right_inputs) >= widest(by_right, left_inputs) { :left } else { :right }
 }
 
 fn signs_differ(a: Point, b: Point) -> Bool { a.bottom.sign() != b.bottom.sign() }
 
-// Returns the base 2 logarithm of `scale` times the distance between two points, to within 2.
-fn gap_bits(a: Point, b: Point, scale: Size) -> Int {
-  gap = a.gap_to(b).mul_int(scale)
-  if gap.is_zero() { return Int.min_value() }
-  gap.magnitude.bit_length() - a.bottom.magnitude.bit_length() - b.bottom.magnitude.bit_length()
+// How far the result moves between two corners. That's `gap` over a number of about this many bits.
+type Edge { gap: Integer, bottom_bits: Int }
+
+fn Edge.new(from: Point, to: Point) -> Edge {
+  bottom_bits = from.bottom.magnitude.bit_length() + to.bottom.magnitude.bit_length()
+  Edge { gap: from.gap_to(to), bottom_bits }
 }
+
+// Returns the base 2 logarithm of `scale` times the edge's length, to within 2.
+fn Edge.bits(self, scale: Size) -> Int {
+  gap = @gap.mul_int(scale)
+  if gap.is_zero() { Int.min_value() } else { gap.magnitude.bit_length() - @bottom_bits }
+}
+
+fn widest(edges: [Edge; 2], scale: Size) -> Int { max(edges[0].bits(scale), edges[1].bits(scale)) }
+
+// Returns true if the result rises along one edge and falls along the other.
+fn turns_around(edges: [Edge; 2]) -> Bool { edges[0].gap.sign() * edges[1].gap.sign() < 0 }

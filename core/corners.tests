@@ -37,8 +37,8 @@ test "a range with no limit still has a value" {
   expect range_of(exactly(1), :div, between(-1, 0)) == :between(Point.of(-1, 0), Point.of(-1, 1))
 }
 
-fn side_to_read(left: Range, operator: Operator, right: Range) -> Side {
-  corners(left, operator, right).wider_side(1, 1)
+fn side_to_read(left: Range, operator: Operator, right: Range) -> Need {
+  corners(left, operator, right).need(1, 1)
 }
 
 test side_to_read {
@@ -49,11 +49,14 @@ test side_to_read {
   between(1, 2), :div, exactly(5)          => :left
   between(1, 2), :add, Range.anywhere()    => :right
   between(-100, 100), :div, between(-1, 1) => :right
+  between(-9, 9), :mul, between(-1, 2)     => :both
+  between(-9, 9), :mul, between(10, 11)    => :left
+  between(-9, 9), :add, between(-1, 2)     => :left
 }
 
 test "an operand's width is shared among its inputs" {
   sum = corners(between(0, 16), :add, between(0, 1))
-  expect sum.wider_side(left_inputs: 4, right_inputs: 1) == :left
-  expect sum.wider_side(left_inputs: 64, right_inputs: 1) == :right
-  expect sum.wider_side(left_inputs: 64, right_inputs: 64) == :left
+  expect sum.need(left_inputs: 4, right_inputs: 1) == :left
+  expect sum.need(left_inputs: 64, right_inputs: 1) == :right
+  expect sum.need(left_inputs: 64, right_inputs: 64) == :left
 }

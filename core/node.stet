@@ -2,7 +2,7 @@
 part proofs/node, proofs/doubt
 
 import big { Integer }
-import ./corners { Corners, Side, can_meet, same_operands }
+import ./corners { Corners, Need, can_meet, same_operands }
 import ./form { Form, Operator }
 import ./pair { Pair }
 import ./point { Point }
@@ -17,8 +17,20 @@ pub type Node { pub readonly range: Range, feed: Feed }
 // Where a node learns more from. An operation that's exact or undefined needs nothing.
 type Feed = nothing | source(Source) | operation(Operation)
 
-// `inputs` counts the inputs under it that can still be read.
-type Operation { form: Form, left: Node, right: Node, to_read: Side, inputs: Size }
+type Side = left | right
+
+// `has_open_divisor` means that the right operand is a divisor, and may yet be zero. `inputs`
+// counts the inputs under it that can still be read, or just its divisors' while it's doubtful.
+// `turn` says which of those is next, while both operands are needed.
+type Operation {
+  form: Form,
+  left: Node,
+  right: Node,
+  has_open_divisor: Bool,
+  to_read: Side = :left,
+  inputs: Size = 0,
+  turn: Size = 0,
+}
 
 // There's an input term to read, unless the range is final.
 spec fn Node.is_ready(self) -> Bool {
@@ -197,7 +209,12 @@ pub fn Node.combine(take left: Node, operator: Operator, take right: Node) -> No
     }
   }
 
-  var operation = Operation { form: Form.of(operator), left, right, to_read: :left, inputs: 0 }
+  var operation = Operation {
+    form: Form.of(operator),
+    left,
+    right,
+    has_open_divisor: operator is :div,
+  }
 
   spec start = operation
   range = operation.catch_up()
@@ -230,7 +247,13 @@ fn Node.inputs(self) -> Size {
   }
 }
 
-fn Operation.count_inputs(self) -> Size { @left.inputs() + @right.inputs() }
+fn Operation.count_inputs(self, need: Need) -> Size {
+  match need {
+    :left => @left.inputs()
+    :right => @right.inputs()
+    :both => @left.inputs() + @right.inputs()
+  }
+}
 
 // Returns the next term if it's certain, and moves on to the tail after it. It reads nothing.
 pub fn Node.take_term(edit self) -> Integer? {
@@ -403,13 +426,9 @@ fn Operation.catch_up(edit self) -> Range {
 
   if @left.range is :undefined or @right.range is :undefined { return :undefined }
 
-  @inputs = @count_inputs()
-  corners = Corners.of(@form, @left.range, @right.range) else {
-    @to_read = if @left.range is :doubtful { :left } else { :right }
-    return :doubtful
-  }
-
-  @to_read = corners.wider_side(@left.inputs(), @right.inputs())
+  corners = Corners.of(@form, @left.range, @right.range) else return @check_divisors()
+  @inputs = @count_inputs(:both)
+  @choose(corners.need(@left.inputs(), @right.inputs()))
   range = corners.range()
   prove every value: Pair, depth: Int {
     if @may_be(value, depth) { range.describes(value) }
@@ -421,6 +440,43 @@ fn Operation.catch_up(edit self) -> Range {
 
   prove every depth: Int { not range.is_known() or not @may_be_infinite(depth) }
   range
+}
+
+// While some divisor might be zero, there's nothing to learn but whether one is. Any of them may
+// be, so they're all read in turn. Returns the new range.
+fn Operation.check_divisors(edit self) -> Range {
+  // A divisor of zero leaves no value, whatever the left operand turns out to be.
+  if @has_open_divisor and Corners.of(@form, Range.anywhere(), @right.range) is some(corners) {
+    range = corners.range()
+    if range is :undefined { return :undefined }
+    @has_open_divisor = range is :doubtful
+  }
+
+  needs_right = @right.range is :doubtful or (@has_open_divisor and not @right.range.is_final())
+  need: Need = if @left.range is not :doubtful {
+    :right
+  } else if needs_right {
+    :both
+  } else {
+    :left
+  }
+
+  @inputs = @count_inputs(need)
+  @choose(need)
+  :doubtful
+}
+
+// If both operands are needed, each has as many turns as it has inputs. Taking one turn each would
+// halve an input's share of the reads at every operation above it.
+fn Operation.choose(edit self, need: Need) {
+  match need {
+    :left => @to_read = :left
+    :right => @to_read = :right
+    :both => {
+      @to_read = if @turn < @left.inputs() { :left } else { :right }
+      @turn = if @turn < @inputs - 1 { @turn + 1 } else { 0 }
+    }
+  }
 }
 
 // Moves one certain term from an operand into the form. Returns false if neither has one.

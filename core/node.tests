@@ -64,13 +64,14 @@ fn product(a: [End], b: [End]) -> Known {
 
 fn apply(left: Known, operator: Operator, right: Known) -> Known {
   if left is :undefined or right is :undefined { return :undefined }
-  (:within(a, b), :within(c, d)) = (left, right) else return :doubtful
+  :within(c, d) = right else return :doubtful
+  if operator is :div and c.sign() == 0 and d.sign() == 0 { return :undefined }
+  :within(a, b) = left else return :doubtful
   minus_one = End.at(whole(-1))
   match operator {
     :add => :within(a.add(c), b.add(d))
     :sub => :within(a.add(d.mul(minus_one)), b.add(c.mul(minus_one)))
     :mul => product([a, b], [c, d])
-    :div if c.sign() == 0 and d.sign() == 0 => :undefined
     :div if c.sign() < 0 < d.sign() => :doubtful
     :div => product([a, b], [c.inverse(:highest), d.inverse(:lowest)])
   }

@@ -99,3 +99,24 @@ test "an input that hardly matters is hardly read" {
   // Adding anything moves e's bounds off the edge of a term, so it takes 11 of e's and 1 of tiny's.
   expect steps(e().add(tiny), 10)[9].rest.terms_read == 12
 }
+
+fn many_roots() -> Number {
+  var sum = Number.whole(0)
+  for k in 1..=1200 { sum = sum.add(Number.sqrt(k * k + 1)) }
+  sum
+}
+
+test "zero times a quotient reads only the divisor" {
+  (zero, quotient) = (Number.whole(0), each(Number.sqrt(3), many_roots()).div(Number.sqrt(2)))
+  step = each(zero.mul(quotient), quotient.mul(zero)).expand().step(work_limit: 1)
+  expect step.outcome is :term(term) and term.is_zero()
+  expect step.bounds == :exactly(Ratio(0, 1)) and step.rest.terms_read == 1
+}
+
+test "zero times a quotient still fails if the divisor is zero" {
+  list = Number.finite([4, 2, 6])
+  expect Number.whole(0)
+    .mul(Number.sqrt(3).div(list.sub(list)))
+    .expand()
+    .step() fails DivisionByZero {}
+}

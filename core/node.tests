@@ -170,3 +170,24 @@ test "that holds of every small expression whose parts have no limits" {
     }
   }
 }
+
+fn is_in_divisor(expression: Expression, path: Str) -> Bool {
+  :operation(left, operator, right) = expression else return false
+  if path.starts_with("l") { return is_in_divisor(left, path[1..]) }
+  operator is :div or is_in_divisor(right, path[1..])
+}
+
+test "zero times a number reads only the inputs of its divisors" (
+  left: Expression,
+  operator: Operator,
+  right: Expression,
+) {
+  (zero, number) = (Expression.constant(0), Expression.operation(left, operator, right))
+  for product in [Expression.operation(zero, :mul, number), :operation(number, :mul, zero)] {
+    var node = node_of(product)
+    while not node.range.is_final() {
+      expect is_in_divisor(product, path_to_read(node))
+      node.read()
+    }
+  }
+}

@@ -21,6 +21,7 @@
 11. Asking for decimals reads no term, and changes no answer.
 12. If reading every input in turn would settle a term or show a division by zero, then resuming
     does too, whichever way round I write it.
+13. Zero times a number reads only the inputs of its divisors.
 
 ## Other rules
 - The work limit applies to finite inputs too. A long list of terms may take several steps to settle
@@ -42,8 +43,9 @@
 - A number made from a ratio is known exactly from the start, and costs none of the work limit.
 - Stepping a finished expansion says `:finished` again, with the same ratio and bounds.
 - A work limit of 0 reads nothing, and still gives a term that's already certain.
-- Zero times a division by zero, and one over it, are still divisions by zero. So zero times a number
-  reads nothing, except to see that the divisors in it aren't zero.
+- Zero times a division by zero, and one over it, are still divisions by zero.
+- Rule 13 starts once the zero is known. One that has to be read, such as the list [0], or a list
+  minus itself, may have the other number read beside it until then.
 - In `best_ratio`, a tie goes to the smaller denominator, and then to the ratio nearer zero. The
   limit on the numerator ignores its sign.
 - A train has 1 to 3 stages, and each gear has 1 to 1,000 teeth. A range has at most 256 sizes, which

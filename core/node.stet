@@ -427,9 +427,16 @@ fn Operation.catch_up(edit self) -> Range {
   if @left.range is :undefined or @right.range is :undefined { return :undefined }
 
   corners = Corners.of(@form, @left.range, @right.range) else return @check_divisors()
-  @inputs = @count_inputs(:both)
-  @choose(corners.need(@left.inputs(), @right.inputs()))
   range = corners.range()
+  if range is :doubtful and not @right.range.is_final() {
+    // The right operand is a divisor that might be zero, and the left can't settle that.
+    @inputs = @count_inputs(:right)
+    @choose(:right)
+  } else {
+    @inputs = @count_inputs(:both)
+    @choose(corners.need(@left.inputs(), @right.inputs()))
+  }
+
   prove every value: Pair, depth: Int {
     if @may_be(value, depth) { range.describes(value) }
   }

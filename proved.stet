@@ -103,7 +103,7 @@ pub fn finish(number: Number, work_limit: Size) -> Step fails DivisionByZero {
     "deep recursion",
     expansion.Expansion.read,
     node.Operation.count_inputs,
-    ratio.divide_exactly,
+    point.divide_exactly,
     source.Source.read,
     bounds.finite_end,
     surd.Surd.over_divisor,

@@ -93,20 +93,10 @@ internal fn Ratio.reduce(point: Point) -> Ratio? {
 
   common = point.top.magnitude.gcd(point.bottom.magnitude)
   divisor = Integer.from_sign_and_magnitude(point.bottom.negative, common)
-  ratio = Ratio {
-    numerator: divide_exactly(point.top, divisor),
-    denominator: divide_exactly(point.bottom, divisor),
-  }
+  Point { top, bottom } = point.without_factor(divisor)
+  ratio = Ratio { numerator: top, denominator: bottom }
 
   prove point.value().gap_to(ratio.value()) == 0
   prove if point.value().is_in_lowest_terms() { divisor.value() == 1 }
   ratio
-}
-
-fn divide_exactly(number: Integer, divisor: Integer) -> Integer {
-  claim result.value() * divisor.value() == number.value()
-
-  division = number.div_rem_floor(divisor) else panic("a common divisor isn't zero")
-  if not division.remainder.is_zero() { panic("a common divisor leaves no remainder") }
-  division.quotient
 }

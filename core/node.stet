@@ -209,6 +209,11 @@ pub fn Node.combine(take left: Node, operator: Operator, take right: Node) -> No
     }
   }
 
+  // An operation would take in an exact operand term by term, and a running total has thousands.
+  if left.range is :exactly(x) and right.range is :exactly(y) {
+    return Node { range: exact_result(x, operator, y), feed: :nothing }
+  }
+
   var operation = Operation {
     form: Form.of(operator),
     left,
@@ -226,6 +231,13 @@ pub fn Node.combine(take left: Node, operator: Operator, take right: Node) -> No
   }
 
   node
+}
+
+fn exact_result(x: Point, operator: Operator, y: Point) -> Range {
+  corners = Corners.of(Form.of(operator), :exactly(x), :exactly(y)) else panic("both are known")
+  range = corners.range()
+  :exactly(value) = range else return range
+  :exactly(value.without_factor(operator.common_factor(x, y, value).to_integer()))
 }
 
 pub fn Node.has_endless_input(self) -> Bool {

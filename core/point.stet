@@ -51,6 +51,22 @@ pub fn Point.floor(self) -> Integer? {
   @top.div_rem_floor(@bottom)?.quotient
 }
 
+// Returns the same value, with a factor of both its parts taken out.
+pub fn Point.without_factor(self, factor: Integer) -> Point {
+  claim result.top.value() * factor.value() == @top.value()
+  claim result.bottom.value() * factor.value() == @bottom.value()
+
+  Point { top: divide_exactly(@top, factor), bottom: divide_exactly(@bottom, factor) }
+}
+
+fn divide_exactly(number: Integer, divisor: Integer) -> Integer {
+  claim result.value() * divisor.value() == number.value()
+
+  division = number.div_rem_floor(divisor) else panic("a common divisor isn't zero")
+  if not division.remainder.is_zero() { panic("a common divisor leaves no remainder") }
+  division.quotient
+}
+
 // Returns 1 / (self - term), which is what's left of a continued fraction after that term.
 pub fn Point.after(take self, term: Integer) -> Point {
   claim result.value() == (old self).value().after(term.value())

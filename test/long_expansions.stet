@@ -1,6 +1,6 @@
-// Checks long runs of steps through one plain number, and how long they take.
+// Checks long runs of steps through each kind of plain number, and how long they take.
 import big { Integer }
-import confrac { Number, Ratio, Step }
+import confrac { Number, Progression, Ratio, Step }
 
 type Problem = wrong_answer | too_slow
 
@@ -41,7 +41,42 @@ fn check_fraction() {
   check(last.rest.step().outcome == :finished)
 }
 
+fn check_lowest_terms(ratio: Ratio) {
+  check(ratio == Ratio.from_big(ratio.numerator, ratio.denominator))
+}
+
+fn term_by_rule(position: Int) -> confrac.Term { 1 + position % 5 }
+
+fn check_every_kind() {
+  count = 30_000
+  large = Ratio.from_big(Integer.from_int(-7).pow(21_001), Integer.from_int(10).pow(17_750))
+  one = Progression { first: 1 }
+  kinds = [
+    ("a list", Number.finite(List.filled(count, 3))),
+    ("a cycle", Number.repeating([-4], [1, 2, 9])),
+    ("a pattern", Number.patterned([2], [one, Progression { first: 2, step: 2 }, one])),
+    ("a rule", Number.from_rule(0, term_by_rule)),
+    ("a ratio's root", Number.sqrt_of_ratio(Ratio(61, 7))),
+    ("a quotient of ratios", Number.ratio(3, 11).div(Number.from_ratio(large))),
+  ]
+
+  for (name, number) in kinds {
+    last = run(name, number, count).last
+    check_lowest_terms(last.ratio else fail Problem.wrong_answer)
+    match last.bounds {
+      :exactly(value) => check_lowest_terms(value)
+      :between(low, high) => {
+        check_lowest_terms(low)
+        check_lowest_terms(high)
+        check(low.compare(high) < 0)
+      }
+      :unbounded => fail Problem.wrong_answer
+    }
+  }
+}
+
 fn main() {
+  check_every_kind()
   check_root()
   check_fraction()
 }

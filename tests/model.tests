@@ -3,7 +3,7 @@
 // The model cuts each endless input off after more terms than a test can read. The package can't
 // tell the cut input from the endless one, so all it says has to be exactly true of that fraction.
 import big { Integer }
-import confrac { Bounds, DivisionByZero, Number, Progression }
+import confrac { Bounds, DivisionByZero, Number, Progression, Ratio }
 import ./fraction { Fraction }
 
 const step_count = 8
@@ -114,6 +114,18 @@ fn is_within(inner: Bounds, outer: Bounds) -> Bool {
   }
 }
 
+fn is_reduced(ratio: Ratio) -> Bool {
+  ratio.numerator.magnitude.gcd(ratio.denominator.magnitude).to_u64() == 1
+}
+
+fn are_reduced(bounds: Bounds) -> Bool {
+  match bounds {
+    :exactly(ratio) => is_reduced(ratio)
+    :between(low, high) => is_reduced(low) and is_reduced(high)
+    :unbounded => true
+  }
+}
+
 // Returns true if all the values within the bounds have the same first `count` terms. Values that
 // do form an interval, so it's enough to try one just inside each end.
 fn settles(bounds: Bounds, count: Int) -> Bool {
@@ -132,6 +144,7 @@ test "terms, ratios and bounds are true" (first: Input, links: Links, work_limit
     step = rest.step(work_limit)
     expect step.rest.terms_read <= rest.terms_read + work_limit
     expect holds(step.bounds, value) and is_within(step.bounds, bounds)
+    expect are_reduced(step.bounds)
     match step.outcome {
       :term(term) => {
         given.push(term)

@@ -221,7 +221,7 @@ internal fn Bounds.of(given: Convergents, tail: Range) -> Bounds {
   match tail {
     :doubtful | :undefined => :unbounded
     :exactly(point) => {
-      exact = finite_end(given, point) else return :unbounded
+      exact = Ratio.with_tail(given, point) else return :unbounded
       prove every value: Pair {
         if tail.holds(value) { Bounds.exactly(exact).holds(given.value_with(value)) }
       } by {
@@ -231,8 +231,8 @@ internal fn Bounds.of(given: Convergents, tail: Range) -> Bounds {
       :exactly(exact)
     }
     :between(low, high) => {
-      a = finite_end(given, low) else return :unbounded
-      b = finite_end(given, high) else return :unbounded
+      a = Ratio.with_tail(given, low) else return :unbounded
+      b = Ratio.with_tail(given, high) else return :unbounded
       prove every value: Pair {
         if tail.holds(value) { is_between(a.value(), given.value_with(value), b.value()) }
       } by {
@@ -246,17 +246,7 @@ internal fn Bounds.of(given: Convergents, tail: Range) -> Bounds {
 
       prove if tail.is_valid() { tail.holds(middle) }
 
-      // Each term reverses the order.
-      if a.compare(b) < 0 { :between(a, b) } else { :between(b, a) }
+      if given.reverse_order { :between(b, a) } else { :between(a, b) }
     }
   }
-}
-
-fn finite_end(given: Convergents, tail: Point) -> Ratio? {
-  claim (result is none) == (given.value_with(tail.value()).bottom == 0)
-  claim if result is some(end) { is_end(given.value_with(tail.value()), end.value()) }
-
-  end = given.with_tail(tail)
-  if end.bottom.sign() < 0 { panic("a tail is positive once a term has been given") }
-  Ratio.reduce(end)
 }

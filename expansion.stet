@@ -4,6 +4,7 @@ import ./bounds { Bounds }
 import ./core/convergents { Convergents, term_improves }
 import ./core/node { Node }
 import ./core/pair { Pair, neighbor_is_reduced }
+import ./core/point { Point }
 import ./core/source { Source }
 import ./ratio { DivisionByZero, Ratio }
 
@@ -19,8 +20,14 @@ pub type Outcome = term(Integer) | finished | unsettled
 pub data Step { outcome: Outcome, ratio: Ratio?, bounds: Bounds, rest: Expansion }
 
 // A number, and how far its terms have been worked out. It's a plain value, so an earlier one can
-// be kept and resumed again. `terms_read` counts the terms of all its inputs.
-pub type Expansion { tail: Node, given: Convergents, pub readonly terms_read: Size }
+// be kept and resumed again. `terms_read` counts the terms of all its inputs. `exact` keeps the
+// number's value once a step has found it, since a long one is slow to work out again.
+pub type Expansion {
+  tail: Node,
+  given: Convergents,
+  exact: Ratio? = none,
+  pub readonly terms_read: Size,
+}
 
 // Inputs that agree with the first `depth` terms of each source can give this value, and leave this
 // tail after the terms given so far.
@@ -211,7 +218,9 @@ pub fn Expansion.step(self, work_limit: Size = default_work_limit) -> Step fails
     }
   }
 
-  Step { outcome, ratio: Ratio.reduce(rest.given.latest), bounds: rest.bounds(), rest }
+  bounds = rest.bounds()
+  if bounds is :exactly(value) { rest.exact = value }
+  Step { outcome, ratio: Ratio.with_tail(rest.given, Point.infinity()), bounds, rest }
 }
 
 fn Expansion.bounds(self) -> Bounds {
@@ -222,7 +231,7 @@ fn Expansion.bounds(self) -> Bounds {
     if @may_be(value, tail, depth) { result.holds(value) }
   }
 
-  Bounds.of(@given, @tail.range)
+  if @exact is some(value) { :exactly(value) } else { Bounds.of(@given, @tail.range) }
 }
 
 fn Expansion.advance(edit self, work_limit: Size) -> Outcome fails DivisionByZero {

@@ -105,7 +105,7 @@ pub fn finish(number: Number, work_limit: Size) -> Step fails DivisionByZero {
     node.Operation.count_inputs,
     point.divide_exactly,
     source.Source.read,
-    bounds.finite_end,
+    ratio.Ratio.with_tail,
     surd.Surd.over_divisor,
   ]
   claim every value: Pair {

@@ -1,5 +1,6 @@
 // The ratios that users see, which are always in lowest terms.
 import big { Integer }
+import ./core/convergents { Convergents }
 import ./core/decimals {
   InvalidPlaces, Places, check_places, decimal_text, decimal_value, is_decimal,
 }
@@ -99,4 +100,19 @@ internal fn Ratio.reduce(point: Point) -> Ratio? {
   prove point.value().gap_to(ratio.value()) == 0
   prove if point.value().is_in_lowest_terms() { divisor.value() == 1 }
   ratio
+}
+
+// Returns the value of the given terms and then this tail, or none if it's infinite. Terms bring in
+// no common factor, so it's enough to reduce the tail, which may be far shorter than the result.
+internal fn Ratio.with_tail(given: Convergents, tail: Point) -> Ratio? {
+  spec value = given.value_with(tail.value())
+  claim (result is none) == (value.bottom == 0)
+  claim if result is some(ratio) { value.bottom > 0 and ratio.value().gap_to(value) == 0 }
+  claim if result is some(ratio) and tail.value().top == 1 { ratio.value() == value }
+
+  common = tail.top.magnitude.gcd(tail.bottom.magnitude).to_integer()
+  Point { top, bottom } = given.with_tail(tail.without_factor(common))
+  if bottom.is_zero() { return none }
+  if bottom.sign() < 0 { panic("a tail is positive once a term has been given") }
+  Ratio { numerator: top, denominator: bottom }
 }

@@ -3,10 +3,15 @@ import big { Integer }
 import ./pair { Pair }
 import ./point { Point, blend, scale_and_add }
 
-// `latest` is infinite until there's a term.
-pub type Convergents { pub readonly latest: Point, pub readonly previous: Point }
+// `latest` is infinite until there's a term. An odd number of terms reverse the order of tails, so
+// that a larger one gives a smaller number.
+pub type Convergents {
+  pub readonly latest: Point,
+  pub readonly previous: Point,
+  pub readonly reverse_order: Bool,
+}
   // So different tails give different numbers.
-  claim @latest.value().gap_to(@previous.value()).abs() == 1
+  claim @latest.value().gap_to(@previous.value()) == if @reverse_order { 1 } else { -1 }
 
 // The value of the whole number, if this tail follows the terms so far.
 pub spec fn Convergents.value_with(self, tail: Pair) -> Pair {
@@ -32,7 +37,7 @@ pub fn Convergents.new() -> Convergents {
   claim result.latest.value().bottom == 0
   claim every tail: Pair { result.value_with(tail) == tail and result.can_lead_to(tail) }
 
-  Convergents { latest: Point.infinity(), previous: Point.of(0, 1) }
+  Convergents { latest: Point.infinity(), previous: Point.of(0, 1), reverse_order: false }
 }
 
 pub fn Convergents.push(edit self, term: Integer) {
@@ -47,7 +52,11 @@ pub fn Convergents.push(edit self, term: Integer) {
     @value_with(tail.after(term.value())) == (old self).value_with(tail)
   }
 
-  self = Convergents { latest: scale_and_add(term, @latest, @previous), previous: @latest }
+  self = Convergents {
+    latest: scale_and_add(term, @latest, @previous),
+    previous: @latest,
+    reverse_order: not @reverse_order,
+  }
 }
 
 // Returns the value of the whole number, if this tail follows the terms so far.

@@ -5,9 +5,17 @@ import ./pair { Pair }
 import ./point { Point }
 import ./quadratic { Quadratic, is_whole_root }
 
-// The tail is (offset + √square) / divisor, where the divisor is positive and divides
-// square - offset². `root` is √square, rounded down.
-pub type Surd { square: Integer, root: Integer, offset: Integer, divisor: Integer }
+// The tail is (offset + √square) / divisor, where the divisor is positive. `root` is √square,
+// rounded down. Keeping the cofactor saves each term from squaring the offset, which may be very
+// long.
+pub type Surd {
+  square: Integer,
+  root: Integer,
+  offset: Integer,
+  divisor: Integer,
+  cofactor: Integer,
+}
+  claim @cofactor.value() * @divisor.value() == @square.value() - @offset.value() * @offset.value()
 
 pub spec fn Surd.value(self) -> Quadratic {
   Quadratic {
@@ -23,7 +31,13 @@ pub fn Surd.root_of(value: Point) -> Surd {
   claim if value.value().top >= 0 { result.value().is_root_of(value.value()) }
 
   square = value.top.mul(value.bottom)
-  Surd { square, root: whole_root(square), offset: Integer.from_int(0), divisor: value.bottom }
+  Surd {
+    square,
+    root: whole_root(square),
+    offset: Integer.from_int(0),
+    divisor: value.bottom,
+    cofactor: value.top,
+  }
 }
 
 // `big` doesn't prove its square root, so this checks it.
@@ -55,8 +69,9 @@ pub fn Surd.take_term(edit self) -> Integer {
   }
 
   term = @over_divisor(@offset.add(@root))
-  @offset = term.mul(@divisor).sub(@offset)
-  @divisor = @over_divisor(@square.sub(@offset.mul(@offset)))
+  offset = term.mul(@divisor).sub(@offset)
+  divisor = @cofactor.add(term.mul(@offset.sub(offset)))
+  (@offset, @divisor, @cofactor) = (offset, divisor, @divisor)
   term
 }
 

@@ -49,7 +49,7 @@ fn term_by_rule(position: Int) -> confrac.Term { 1 + position % 5 }
 
 fn check_every_kind() {
   count = 30_000
-  large = Ratio.from_big(Integer.from_int(-7).pow(21_001), Integer.from_int(10).pow(17_750))
+  long = Ratio.from_big(Integer.from_int(7).pow(21_001), Integer.from_int(10).pow(17_750))
   one = Progression { first: 1 }
   kinds = [
     ("a list", Number.finite(List.filled(count, 3))),
@@ -57,7 +57,8 @@ fn check_every_kind() {
     ("a pattern", Number.patterned([2], [one, Progression { first: 2, step: 2 }, one])),
     ("a rule", Number.from_rule(0, term_by_rule)),
     ("a ratio's root", Number.sqrt_of_ratio(Ratio(61, 7))),
-    ("a quotient of ratios", Number.ratio(3, 11).div(Number.from_ratio(large))),
+    ("a long ratio's root", Number.sqrt_of_ratio(long)),
+    ("a quotient of ratios", Number.ratio(-3, 11).div(Number.from_ratio(long))),
   ]
 
   for (name, number) in kinds {

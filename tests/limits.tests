@@ -1,0 +1,44 @@
+// Limits that are only known at run time, such as those that a user types.
+import confrac { Number }
+
+const largest_work_limit = 1 << 56
+
+// Each of these returns the answer for √2, or the failure's message.
+fn first_step(work_limit: Int) -> Text {
+  step = Number.sqrt(2).expand().step(work_limit) catch e { return "{e}" }
+  if step.outcome is :term(term) { "term {term}" } else { "no term" }
+}
+
+fn best_ratio(denominator: Int, numerator: Int, work_limit: Int) -> Text {
+  ("{Number.sqrt(2).best_ratio(denominator, numerator, work_limit)}") catch e { "{e}" }
+}
+
+fn best_train(stages: Int, most_teeth: Int, work_limit: Int) -> Text {
+  ("{Number.sqrt(2).best_train(stages, :range(12, most_teeth), work_limit)}") catch e { "{e}" }
+}
+
+test first_step {
+  -1                     => "a work limit runs from 0 to 2^56, not -1"
+  0                      => "no term"
+  largest_work_limit     => "term 1"
+  largest_work_limit + 1 => "a work limit runs from 0 to 2^56, not 72057594037927937"
+}
+
+test best_ratio {
+  0, 9, 9                      => "the largest denominator has to be at least 1, not 0"
+  -5, 9, 9                     => "the largest denominator has to be at least 1, not -5"
+  9, 0, 9                      => "the largest numerator has to be at least 1, not 0"
+  9, 9, -1                     => "a work limit runs from 0 to 2^56, not -1"
+  9, 9, largest_work_limit + 1 => "a work limit runs from 0 to 2^56, not 72057594037927937"
+  0, 9, -1                     => "the largest denominator has to be at least 1, not 0"
+  1, 1, 1000                   => "1/1"
+  9, 9, largest_work_limit     => "7/5"
+}
+
+test best_train {
+  1, 127, -1                     => "a work limit runs from 0 to 2^56, not -1"
+  1, 127, largest_work_limit + 1 => "a work limit runs from 0 to 2^56, not 72057594037927937"
+  4, 127, -1                     => "a train has 1 to 3 stages, not 4"
+  1, 11, -1                      => "the range's least is above its most"
+  1, 127, largest_work_limit     => "99/70 = 99/70"
+}

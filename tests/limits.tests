@@ -42,3 +42,37 @@ test best_train {
   1, 11, -1                      => "the range's least is above its most"
   1, 127, largest_work_limit     => "99/70 = 99/70"
 }
+
+type Near = Int where -2 <= it <= 2
+
+// Most of these are next to an end of some limit's range.
+type Typed = any_int(Int) | near_zero(Near) | near_largest(Near)
+
+fn Typed.value(self) -> Int {
+  match self {
+    :any_int(value) => value
+    :near_zero(offset) => offset
+    :near_largest(offset) => largest_work_limit + offset
+  }
+}
+
+// The word for the first limit that's wrong, if any is.
+fn first_wrong(denominator: Int, numerator: Int, work_limit: Int) -> Str? {
+  if denominator < 1 { return "denominator" }
+  if numerator < 1 { return "numerator" }
+  if work_limit < 0 or work_limit > largest_work_limit { "work limit runs" } else { none }
+}
+
+fn word_in(answer: Str) -> Str? {
+  ["denominator", "numerator", "work limit runs"].first_where(word => answer.contains(word))
+}
+
+test "any limits get an answer, or a failure that names the first wrong one" (
+  typed: (Typed, Typed, Typed),
+) {
+  (denominator, numerator, work_limit) = (typed.0.value(), typed.1.value(), typed.2.value())
+  expect word_in(best_ratio(denominator, numerator, work_limit))
+    == first_wrong(denominator, numerator, work_limit)
+  expect word_in(first_step(work_limit)) == first_wrong(1, 1, work_limit)
+  expect word_in(best_train(1, 127, work_limit)) == first_wrong(1, 1, work_limit)
+}

@@ -22,6 +22,7 @@
 12. If reading every input in turn would settle a term or show a division by zero, then resuming
     does too, whichever way round I write it.
 13. Zero times a number reads only the inputs of its divisors.
+14. A limit that's out of range is refused before any term is read, and never panics.
 
 ## Other rules
 - The work limit applies to finite inputs too. A long list of terms may take several steps to settle
@@ -60,7 +61,8 @@
 - So a train for finite inputs is unsettled until their exact value is reached, however close the
   bounds are. A part that's exact as soon as it's made, such as √4 or 0 × √2, counts as finite.
 - A request for a train with several faults is refused for the first of these: the stages, a tooth
-  count, and then the range's order or size, or the box's size.
+  count, the range's order or size, or the box's size, and then the work limit.
+- A bad limit is refused even if the answer needs no reading, or is a division by zero.
 - A train's ten seconds cover any stages and gears, and not the time that it takes to read a very
   long value.
 - A decimal is a minus sign if it's below zero, a whole part of at least one digit, a point, and

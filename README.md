@@ -76,6 +76,19 @@ the bounds still allow more than one at the work limit, it fails with `Unsettled
 That can't be resumed, but you can pass a larger `work_limit`, which is for each term. It reads at
 most twice what its answer needs, so a large limit costs little unless it can't find one.
 
+## Limits
+You can pass on whatever your user types. A limit that's out of range fails with `InvalidLimit`
+before a term is read, and the failure holds the number.
+
+| Limit | Its range | The failure |
+|-|-|-|
+| `max_denominator` | At least 1 | `:max_denominator(n)` |
+| `max_numerator` | At least 1 | `:max_numerator(n)` |
+| `work_limit`, of a step, a best ratio or a train | 0 to 2^56 | `:work_limit(n)` |
+
+If several are wrong, it's the first in that table. A fault in a train's stages or gears comes
+before one in its work limit.
+
 ## Gear trains
 `number.best_train(stages, gears)` returns the train of 1 to 3 stages whose ratio is closest to the
 number. Give it a range of sizes, or the box of gears that you own.

@@ -10,6 +10,7 @@ import ./core/closest { Limits }
 import ./core/decimals
 import ./core/form { Operator }
 import ./core/gears
+import ./core/limits { are_ratio_limits, check_ratio_limits, check_work_limit, is_work_limit }
 import ./core/node { Node }
 import ./core/pair { Pair }
 import ./core/pattern { Pattern, are_positive_after_first, is_valid_cycle, term_of }
@@ -25,6 +26,7 @@ pub type Bounds = bounds.Bounds
 pub type DivisionByZero = ratio.DivisionByZero
 pub type Expansion = expansion.Expansion
 pub type Gears = gears.Gears
+pub type InvalidLimit = limits.InvalidLimit
 pub type InvalidPlaces = decimals.InvalidPlaces
 pub type InvalidRequest = gears.InvalidRequest
 pub type InvalidTerms = pattern.InvalidTerms
@@ -298,17 +300,29 @@ spec fn Number.has_best(self, ratio: Pair, limits: Limits, depth: Int) -> Bool {
 // zero. `max_numerator` ignores the sign, and `work_limit` is for each term, as in a step.
 pub fn Number.best_ratio(
   self,
-  max_denominator: Limit,
-  max_numerator: Limit? = none,
-  work_limit: Size = default_work_limit,
-) -> Ratio fails DivisionByZero | Unsettled {
-  spec within = Limits { top: max_numerator, bottom: max_denominator }
+  max_denominator: Int,
+  max_numerator: Int? = none,
+  work_limit: Int = default_work_limit,
+) -> Ratio fails InvalidLimit | DivisionByZero | Unsettled {
+  spec are_valid = are_ratio_limits(max_denominator, max_numerator) and is_work_limit(work_limit)
+  claim (fails InvalidLimit(_)) == not are_valid
+  claim before Source.read(_) { are_valid }
   claim if succeeds {
-    within.allow(result.value()) and any depth: Size { @has_best(result.value(), within, depth) }
+    any within: Limits, depth: Size {
+      within.are(max_denominator, max_numerator)
+        and within.allow(result.value())
+        and @has_best(result.value(), within, depth)
+    }
   }
 
   claim if fails Unsettled(failure) {
-    failure.bounds.leave_open(within) and any depth: Size { @is_within(failure.bounds, depth) }
+    any within: Limits {
+      within.are(max_denominator, max_numerator) and failure.bounds.leave_open(within)
+    }
+  }
+
+  claim if fails Unsettled(failure) {
+    any depth: Size { @is_within(failure.bounds, depth) }
   }
 
   claim if fails DivisionByZero(_) {
@@ -326,15 +340,15 @@ pub fn Number.best_ratio(
   claim before Reader.look(_) { Reader.look never returned Look { is_last: true, .. } }
   claim if fails Unsettled(_) { last Reader.look returned Look { is_last: true, .. } }
 
-  limits = Limits { top: max_numerator, bottom: max_denominator }
-  var reader = Reader.new(@expand(), work_limit)
+  allowed = check_ratio_limits(max_denominator, max_numerator)
+  var reader = Reader.new(@expand(), check_work_limit(work_limit))
   loop {
     invariant @is_read_by(reader)
 
     look = reader.look()
     prove @is_within(look.bounds, reader.terms_read())
-    if look.bounds.best_ratio(limits) is some(best) {
-      prove @has_best(best.value(), limits, reader.terms_read())
+    if look.bounds.best_ratio(allowed) is some(best) {
+      prove @has_best(best.value(), allowed, reader.terms_read())
       prove not @may_divide_by_zero(reader.terms_read())
       return best
     }
@@ -356,10 +370,11 @@ pub fn Number.best_train(
   self,
   stages: Int,
   gears: Gears,
-  work_limit: Size = default_work_limit,
-) -> Train fails InvalidRequest | DivisionByZero | Unsettled {
+  work_limit: Int = default_work_limit,
+) -> Train fails InvalidRequest | InvalidLimit | DivisionByZero | Unsettled {
   claim (fails InvalidRequest(_)) == not gears.are_valid_for(stages)
-  claim before Source.read(_) { gears.are_valid_for(stages) }
+  claim (fails InvalidLimit(_)) == (gears.are_valid_for(stages) and not is_work_limit(work_limit))
+  claim before Source.read(_) { gears.are_valid_for(stages) and is_work_limit(work_limit) }
   claim if succeeds {
     result.is_built_from(gears, stages)
       and result.error.are_tight(@is_finite())
@@ -387,8 +402,9 @@ pub fn Number.best_train(
   claim if fails Unsettled(_) { last Reader.look returned Look { is_last: true, .. } }
 
   gears.check(stages)
+  checked_limit = check_work_limit(work_limit)
   must_be_exact = not @node.has_endless_input()
-  var search = Search.new(gears, stages), reader = Reader.new(@expand(), work_limit)
+  var search = Search.new(gears, stages), reader = Reader.new(@expand(), checked_limit)
   loop {
     invariant @is_read_by(reader)
 

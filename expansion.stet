@@ -2,6 +2,7 @@
 import big { Integer }
 import ./bounds { Bounds }
 import ./core/convergents { Convergents, term_improves }
+import ./core/limits { InvalidLimit, check_work_limit, is_work_limit }
 import ./core/node { Node }
 import ./core/pair { Pair, neighbor_is_reduced }
 import ./core/point { Point }
@@ -121,14 +122,17 @@ internal fn Expansion.new(take number: Node) -> Expansion {
 }
 
 // Works out the next term. It stops reading input terms as soon as that one is certain, and reads
-// at most `work_limit`. It fails if some divisor turns out to be exactly zero.
-pub fn Expansion.step(self, work_limit: Size = default_work_limit) -> Step fails DivisionByZero {
+// at most `work_limit`, which runs from 0 to 2^56. It fails if some divisor turns out to be exactly
+// zero.
+pub fn Expansion.step(self, work_limit: Int = default_work_limit) -> Step
+    fails InvalidLimit | DivisionByZero {
+  claim (fails InvalidLimit(_)) == not is_work_limit(work_limit)
   claim if succeeds {
     @terms_read <= result.rest.terms_read <= @terms_read + work_limit
   }
 
   // That count is of every term that an input is asked for.
-  claim Source.read.calls.size <= work_limit
+  claim Source.read.calls.size <= if is_work_limit(work_limit) { work_limit } else { 0 }
   claim if succeeds {
     Source.read.calls.size == result.rest.terms_read - @terms_read
   }
@@ -174,8 +178,8 @@ pub fn Expansion.step(self, work_limit: Size = default_work_limit) -> Step fails
     }
   }
 
-  // It only fails if the terms that it read leave no value.
-  claim if fails {
+  // It only reports a division by zero if the terms that it read leave no value.
+  claim if fails DivisionByZero(_) {
     any read: Size {
       @terms_read <= read <= @terms_read + work_limit and @has_no_value(read)
     }
@@ -203,7 +207,7 @@ pub fn Expansion.step(self, work_limit: Size = default_work_limit) -> Step fails
   }
 
   var rest = copy self
-  outcome = rest.advance(work_limit)
+  outcome = rest.advance(check_work_limit(work_limit))
   proof if rest.ratio().bottom > 0 {
     neighbor_is_reduced(rest.ratio(), rest.given.previous.value())
   }

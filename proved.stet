@@ -1,6 +1,6 @@
 // The package's main promises, for any number of steps. This file is only here for its proofs.
 import big { Integer }
-import ./confrac { Bounds, DivisionByZero, Number, Ratio, Step }
+import ./confrac { Bounds, DivisionByZero, InvalidLimit, Number, Ratio, Step }
 import ./core/pair { Pair, one_more_term }
 
 // The ratio and the bounds are those of the last step.
@@ -33,7 +33,8 @@ spec fn is_ratio_of(ratio: Ratio?, terms: [Integer], value: Pair) -> Bool {
 
 // Takes one step for each work limit, resuming each time. Any value that agrees with as many input
 // terms as the steps could read begins with the terms that they gave, and is within their bounds.
-pub fn take_steps(number: Number, work_limits: [Size]) -> Answer fails DivisionByZero {
+pub fn take_steps(number: Number, work_limits: [Size]) -> Answer
+    fails InvalidLimit | DivisionByZero {
   claim every value: Pair, depth: Size {
     if number.may_be(value, depth) and depth >= work_limits.sum() {
       succeeds
@@ -93,7 +94,7 @@ pub fn take_steps(number: Number, work_limits: [Size]) -> Answer fails DivisionB
 }
 
 // Steps until there are no more terms. For finite inputs that always comes, with the exact answer.
-pub fn finish(number: Number, work_limit: Size) -> Step fails DivisionByZero {
+pub fn finish(number: Number, work_limit: Size) -> Step fails InvalidLimit | DivisionByZero {
   proved require number.is_finite() and work_limit >= 1
   claim terminates
 

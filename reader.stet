@@ -1,5 +1,6 @@
 // Narrows a number's bounds, for a caller who stops as soon as they settle its question.
 import ./bounds { Bounds }
+import ./core/limits { InvalidLimit }
 import ./core/pair { Pair }
 import ./expansion { Expansion, Step }
 import ./ratio { DivisionByZero }
@@ -27,8 +28,9 @@ pub fn Reader.new(take start: Expansion, work_limit: Size) -> Reader {
 
 // Takes a step, but cuts it short so that the caller can look at the bounds. A term that never
 // settles would use the whole work limit.
-pub fn Reader.look(edit self) -> Look fails DivisionByZero {
+pub fn Reader.look(edit self) -> Look fails InvalidLimit | DivisionByZero {
   spec start = (old self).terms_read()
+  claim never (fails InvalidLimit(_))
   claim @work_limit == old @work_limit and Expansion.step.calls.size == 1
   claim if succeeds {
     start <= @terms_read() <= start + old @work_left and result.bounds.are_in_order()

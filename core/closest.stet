@@ -12,6 +12,10 @@ pub type Limit = Int where it >= 1
 // The limit on the top ignores its sign.
 pub data Limits { top: Limit?, bottom: Limit }
 
+pub spec fn Limits.are(self, max_denominator: Int, max_numerator: Int?) -> Bool {
+  @bottom == max_denominator and @top == max_numerator
+}
+
 pub spec fn Limits.allow(self, ratio: Pair) -> Bool {
   1 <= ratio.bottom <= @bottom and if @top is some(limit) { ratio.top.abs() <= limit } else { true }
 }

@@ -1,5 +1,5 @@
 // Limits that are only known at run time, such as those that a user types.
-import confrac { Number }
+import confrac { InvalidLimit, Number }
 
 const largest_work_limit = 1 << 56
 
@@ -75,4 +75,12 @@ test "any limits get an answer, or a failure that names the first wrong one" (
     == first_wrong(denominator, numerator, work_limit)
   expect word_in(first_step(work_limit)) == first_wrong(1, 1, work_limit)
   expect word_in(best_train(1, 127, work_limit)) == first_wrong(1, 1, work_limit)
+}
+
+test "a bad limit is refused whatever the number, even one that needs no reading" {
+  number = each(Number.whole(1), Number.whole(1).div(Number.whole(0)))
+  expect number.expand().step(-1) fails InvalidLimit.work_limit(-1)
+  expect number.best_ratio(0) fails InvalidLimit.max_denominator(0)
+  expect number.best_ratio(1, -3, -1) fails InvalidLimit.max_numerator(-3)
+  expect number.best_train(1, :range(1, 2), -1) fails InvalidLimit.work_limit(-1)
 }

@@ -234,7 +234,9 @@ internal fn Bounds.of(given: Convergents, tail: Range) -> Bounds {
       a = Ratio.with_tail(given, low) else return :unbounded
       b = Ratio.with_tail(given, high) else return :unbounded
       prove every value: Pair {
-        if tail.holds(value) { is_between(a.value(), given.value_with(value), b.value()) }
+        if tail.holds(value) {
+          is_between(given, a.value(), given.value_with(value), b.value())
+        }
       } by {
         tail_between(given, low.value(), value, high.value(), a.value(), b.value())
       }

@@ -1,11 +1,12 @@
 // Working out a number's terms, one step at a time.
 import big { Integer }
-import ./bounds { Bounds }
+import ./bounds { Bounds, same_tail }
 import ./core/convergents { Convergents, term_improves }
 import ./core/limits { InvalidLimit, check_work_limit, is_work_limit }
 import ./core/node { Node }
 import ./core/pair { Pair, neighbor_is_reduced }
 import ./core/point { Point }
+import ./core/range { Range }
 import ./core/source { Source }
 import ./ratio { DivisionByZero, Ratio }
 
@@ -28,6 +29,12 @@ pub type Expansion {
   given: Convergents,
   exact: Ratio? = none,
   pub readonly terms_read: Size,
+}
+  claim if @exact is some(value) { comes_to(@given, @tail.range, value) }
+
+// The tail is known exactly, and makes this value after the given terms.
+spec fn comes_to(given: Convergents, tail: Range, value: Ratio) -> Bool {
+  tail is :exactly(point) and Bounds.exactly(value).holds(given.value_with(point.value()))
 }
 
 // Inputs that agree with the first `depth` terms of each source can give this value, and leave this
@@ -223,6 +230,14 @@ pub fn Expansion.step(self, work_limit: Int = default_work_limit) -> Step
   }
 
   bounds = rest.bounds()
+
+  // The tail after a term is positive, so both its ends give finite values.
+  prove if outcome is :term(_)
+      and rest.ratio().bottom > 0
+      and rest.given.previous.value().bottom >= 0 {
+    not rest.lacks_limit()
+  }
+
   if bounds is :exactly(value) { rest.exact = value }
   Step { outcome, ratio: Ratio.with_tail(rest.given, Point.infinity()), bounds, rest }
 }
@@ -230,12 +245,20 @@ pub fn Expansion.step(self, work_limit: Int = default_work_limit) -> Step
 fn Expansion.bounds(self) -> Bounds {
   claim result.are_in_order()
   claim (result is :unbounded) == @lacks_limit()
+  claim if result is :exactly(value) { comes_to(@given, @tail.range, value) }
   claim if @tail.range.has_ended() and @ratio().bottom != 0 { result is :exactly(_) }
   claim every value: Pair, tail: Pair, depth: Size {
     if @may_be(value, tail, depth) { result.holds(value) }
   }
 
-  if @exact is some(value) { :exactly(value) } else { Bounds.of(@given, @tail.range) }
+  exact = @exact else return Bounds.of(@given, @tail.range)
+  prove every tail: Pair {
+    if @tail.range.holds(tail) { Bounds.exactly(exact).holds(@given.value_with(tail)) }
+  } by {
+    same_tail(@given, @tail.range.low(), tail, exact.value())
+  }
+
+  :exactly(exact)
 }
 
 fn Expansion.advance(edit self, work_limit: Size) -> Outcome fails DivisionByZero {
@@ -315,6 +338,10 @@ fn Expansion.take_term(edit self) -> Integer? {
 
   term = try @tail.take_term()
   @given.push(term)
+  proof if @exact is some(exact) {
+    same_tail(@given, (old @tail).range.low().after(term.value()), @tail.range.low(), exact.value())
+  }
+
   term
 }
 

@@ -246,7 +246,7 @@ pub fn Corners.need(self, left_inputs: Size, right_inputs: Size) -> Need {
 fn signs_differ(a: Point, b: Point) -> Bool { a.bottom.sign() != b.bottom.sign() }
 
 // How far the result moves between two corners. That's `gap` over a number of about this many bits.
-type Edge { gap: Integer, bottom_bits: Int }
+type Edge { gap: Integer, bottom_bits: Size }
 
 fn Edge.new(from: Point, to: Point) -> Edge {
   bottom_bits = from.bottom.magnitude.bit_length() + to.bottom.magnitude.bit_length()

@@ -234,10 +234,26 @@ pub fn Node.combine(take left: Node, operator: Operator, take right: Node) -> No
 }
 
 fn exact_result(x: Point, operator: Operator, y: Point) -> Range {
+  claim result is :undefined or (result is :exactly(_) and result.is_valid())
+  claim every a: Pair, b: Pair {
+    if Range.exactly(x).holds(a) and Range.exactly(y).holds(b) {
+      result.describes(operator.apply(a, b))
+    }
+  }
+
   corners = Corners.of(Form.of(operator), :exactly(x), :exactly(y)) else panic("both are known")
   range = corners.range()
   :exactly(value) = range else return range
-  :exactly(value.without_factor(operator.common_factor(x, y, value).to_integer()))
+  factor = operator.common_factor(x, y, value).to_integer()
+  reduced = value.without_factor(factor)
+  prove reduced.value().is_upright()
+  prove every same: Pair {
+    if range.holds(same) { Range.exactly(reduced).holds(same) }
+  } by {
+    prove value.value().gap_to(same) == factor.value() * reduced.value().gap_to(same)
+  }
+
+  :exactly(reduced)
 }
 
 pub fn Node.has_endless_input(self) -> Bool {
@@ -278,6 +294,10 @@ pub fn Node.take_term(edit self) -> Integer? {
 
   claim @is_finite() == (old self).is_finite() and @unread() == (old self).unread()
   claim not @is_waiting()
+  claim if result is some(term) and old @range is :exactly(point) {
+    @range is :exactly(_) and @range.holds(point.value().after(term.value()))
+  }
+
   claim if result is none and not @range.is_final() { @is_in_doubt() }
   claim every value: Pair, depth: Int {
     if (old self).may_be(value, depth) and result is some(term) {

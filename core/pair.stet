@@ -50,6 +50,11 @@ pub spec fn Pair.has_root_between(self, low: Pair, high: Pair) -> Bool {
 
 pub spec fn Pair.flipped(self) -> Pair { Pair { top: -@top, bottom: -@bottom } }
 
+// The same value, with both parts multiplied.
+pub spec fn Pair.times(self, factor: Int) -> Pair {
+  Pair { top: @top * factor, bottom: @bottom * factor }
+}
+
 pub spec fn Pair.upright(self) -> Pair {
   if @bottom < 0 { @flipped() } else { self }
 }
@@ -93,6 +98,10 @@ pub spec fn Pair.has_term(self, position: Int, term: Int) -> Bool {
 // `@top * a + @bottom * b`, taking the tops and the bottoms separately.
 pub spec fn Pair.blend(self, a: Pair, b: Pair) -> Pair {
   Pair { top: @top * a.top + @bottom * b.top, bottom: @top * a.bottom + @bottom * b.bottom }
+}
+
+pub proof fn blend_scales(weights: Pair, factor: Int, a: Pair, b: Pair) {
+  claim weights.times(factor).blend(a, b) == weights.blend(a, b).times(factor)
 }
 
 pub proof fn order_is_transitive(a: Pair, b: Pair, c: Pair) {

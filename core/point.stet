@@ -53,14 +53,13 @@ pub fn Point.floor(self) -> Integer? {
 
 // Returns the same value, with a factor of both its parts taken out.
 pub fn Point.without_factor(self, factor: Integer) -> Point {
-  claim result.top.value() * factor.value() == @top.value()
-  claim result.bottom.value() * factor.value() == @bottom.value()
+  claim factor.value() != 0 and result.value().times(factor.value()) == @value()
 
   Point { top: divide_exactly(@top, factor), bottom: divide_exactly(@bottom, factor) }
 }
 
 fn divide_exactly(number: Integer, divisor: Integer) -> Integer {
-  claim result.value() * divisor.value() == number.value()
+  claim divisor.value() != 0 and result.value() * divisor.value() == number.value()
 
   division = number.div_rem_floor(divisor) else panic("a common divisor isn't zero")
   if not division.remainder.is_zero() { panic("a common divisor leaves no remainder") }

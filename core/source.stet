@@ -100,15 +100,14 @@ pub fn Source.of_rule(take rule: Rule) -> Source {
     if every at in 0..=depth { (old rule).agrees_with(value, at) } { result.may_be(value, depth) }
   }
 
+  source = Source.rule(rule, 0)
   prove every value: Pair, depth: Size {
-    if every at in 0..=depth { rule.agrees_with(value, at) } {
-      Source.rule(rule, 0).may_be(value, depth)
-    }
+    if every at in 0..=depth { (old rule).agrees_with(value, at) } { source.may_be(value, depth) }
   } by {
-    rule_gives(rule, 0, value, depth)
+    rule_gives(source, 0, value, depth)
   }
 
-  :rule(rule, 0)
+  source
 }
 
 pub fn Source.is_endless(self) -> Bool {

@@ -3,7 +3,7 @@
 import big { Integer }
 import ./pair { Pair }
 import ./point { Point }
-import ./quadratic { Quadratic, is_whole_root }
+import ./quadratic { Quadratic, divides_exactly, is_whole_root }
 
 // The tail is (offset + √square) / divisor, where the divisor is positive. `root` is √square,
 // rounded down. Keeping the cofactor saves each term from squaring the offset, which may be very
@@ -71,6 +71,8 @@ pub fn Surd.take_term(edit self) -> Integer {
   term = @over_divisor(@offset.add(@root))
   offset = term.mul(@divisor).sub(@offset)
   divisor = @cofactor.add(term.mul(@offset.sub(offset)))
+  prove divisor.value() * before.divisor == before.square - offset.value() * offset.value()
+  proof if before.divisor > 0 { divides_exactly(before, divisor.value()) }
   (@offset, @divisor, @cofactor) = (offset, divisor, @divisor)
   term
 }

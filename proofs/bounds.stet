@@ -10,20 +10,17 @@ spec fn rises(a: Pair, value: Pair, b: Pair) -> Bool {
   a.gap_to(value) > 0 and value.gap_to(b) > 0 and a.gap_to(b) > 0
 }
 
-spec fn is_between(a: Pair, value: Pair, b: Pair) -> Bool {
-  value.bottom > 0 and (rises(a, value, b) or rises(b, value, a))
+// The value is between a and b, which come from a lower and a higher tail after the given terms.
+spec fn is_between(given: Convergents, a: Pair, value: Pair, b: Pair) -> Bool {
+  value.bottom > 0 and if given.reverse_order { rises(b, value, a) } else { rises(a, value, b) }
 }
 
 proof fn gaps_are_kept(given: Convergents, a: Pair, b: Pair) {
   claim given.value_with(a).gap_to(given.value_with(b))
-    == if given.latest.value().gap_to(given.previous.value()) == 1 {
-      b.gap_to(a)
-    } else {
-      a.gap_to(b)
-    }
+    == if given.reverse_order { b.gap_to(a) } else { a.gap_to(b) }
 }
 
-proof fn same_tail(given: Convergents, point: Pair, value: Pair, exact: Pair) {
+internal proof fn same_tail(given: Convergents, point: Pair, value: Pair, exact: Pair) {
   require point.is_upright(), value.is_upright(), point.gap_to(value) == 0
   require is_end(given.value_with(point), exact)
   claim given.value_with(value).bottom > 0 and exact.gap_to(given.value_with(value)) == 0
@@ -50,7 +47,7 @@ proof fn tail_between(given: Convergents, low: Pair, value: Pair, high: Pair, a:
   require low.is_below(high), value.is_upright()
   require low.gap_to(value) > 0, value.gap_to(high) > 0
   require is_end(given.value_with(low), a), is_end(given.value_with(high), b)
-  claim is_between(a, given.value_with(value), b)
+  claim is_between(given, a, given.value_with(value), b)
 
   (at_low, whole, at_high) =
     (given.value_with(low), given.value_with(value), given.value_with(high))
@@ -58,8 +55,7 @@ proof fn tail_between(given: Convergents, low: Pair, value: Pair, high: Pair, a:
     == value.gap_to(high) * at_low.bottom + low.gap_to(value) * at_high.bottom
   gaps_are_kept(given, low, value)
   gaps_are_kept(given, value, high)
-  if at_low.gap_to(whole) > 0 {
-    // An even number of terms keeps the order, and an odd number reverses it.
+  if not given.reverse_order {
     rises_when_reduced(a, at_low, whole, at_high, b)
   } else {
     rises_when_reduced(b, at_high, whole, at_low, a)

@@ -27,13 +27,16 @@ proof fn cycle_gives(pattern: Frozen<Pattern>, position: Size, value: Pair, last
   }
 }
 
-proof fn rule_gives(rule: Rule, position: Size, value: Pair, last: Size) {
-  require position <= last, every at in 0..=last { rule.agrees_with(value, at) }
-  claim Source.rule(rule, position).may_be(value.tail_at(position), last - position)
+proof fn rule_gives(source: Source, position: Size, value: Pair, last: Size) {
+  require position <= last
+  require source is :rule(rule, next)
+    and next == position
+    and every at in 0..=last { rule.agrees_with(value, at) }
+  claim source.may_be(value.tail_at(position), last - position)
   decreases last - position
 
-  if position < last and Source.rule(rule, position).read() returns reading {
-    rule_gives(rule, position + 1, value, last)
+  if position < last and source.read() returns reading {
+    rule_gives(reading.rest, position + 1, value, last)
     next_tail(value, position, reading.term.value())
   }
 }

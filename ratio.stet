@@ -4,7 +4,7 @@ import ./core/convergents { Convergents }
 import ./core/decimals {
   InvalidPlaces, Places, check_places, decimal_text, decimal_value, is_decimal,
 }
-import ./core/pair { Pair, blend_scales }
+import ./core/pair { Pair }
 import ./core/point { Point }
 
 pub data DivisionByZero {}
@@ -111,12 +111,9 @@ internal fn Ratio.with_tail(given: Convergents, tail: Point) -> Ratio? {
   claim if result is some(ratio) and tail.value().top == 1 { ratio.value() == value }
 
   common = tail.top.magnitude.gcd(tail.bottom.magnitude).to_integer()
-  shorter = tail.without_factor(common)
-  Point { top, bottom } = given.with_tail(shorter)
-  proof blend_scales(shorter.value(), common.value(), given.latest.value(), given.previous.value())
+  Point { top, bottom } = given.with_tail(tail.without_factor(common))
   prove common.value() > 0
     and value == Pair { top: top.value(), bottom: bottom.value() }.times(common.value())
-  prove if tail.value().top == 1 { common.value() == 1 }
   if bottom.is_zero() { return none }
   if bottom.sign() < 0 { panic("a tail is positive once a term has been given") }
   Ratio { numerator: top, denominator: bottom }

@@ -246,7 +246,6 @@ fn exact_result(x: Point, operator: Operator, y: Point) -> Range {
   :exactly(value) = range else return range
   factor = operator.common_factor(x, y, value).to_integer()
   reduced = value.without_factor(factor)
-  prove reduced.value().is_upright()
   prove every same: Pair {
     if range.holds(same) { Range.exactly(reduced).holds(same) }
   } by {

@@ -100,10 +100,6 @@ pub spec fn Pair.blend(self, a: Pair, b: Pair) -> Pair {
   Pair { top: @top * a.top + @bottom * b.top, bottom: @top * a.bottom + @bottom * b.bottom }
 }
 
-pub proof fn blend_scales(weights: Pair, factor: Int, a: Pair, b: Pair) {
-  claim weights.times(factor).blend(a, b) == weights.blend(a, b).times(factor)
-}
-
 pub proof fn order_is_transitive(a: Pair, b: Pair, c: Pair) {
   require a.is_upright(), b.is_upright(), c.is_upright()
   require a.gap_to(b) >= 0, b.gap_to(c) >= 0

@@ -15,6 +15,7 @@ spec fn is_between(given: Convergents, a: Pair, value: Pair, b: Pair) -> Bool {
   value.bottom > 0 and if given.reverse_order { rises(b, value, a) } else { rises(a, value, b) }
 }
 
+// The terms keep the size of a gap between tails, and an odd number of them change its sign.
 proof fn gaps_are_kept(given: Convergents, a: Pair, b: Pair) {
   claim given.value_with(a).gap_to(given.value_with(b))
     == if given.reverse_order { b.gap_to(a) } else { a.gap_to(b) }

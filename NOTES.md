@@ -1,8 +1,7 @@
 # Notes
 
 ## Open questions
-- **Should an exact value that needs more places still say `exactly`?** It's taken not to, since
-  `exactly 0.333` leaves out 1/3, and rule 2 forbids that. It prints as `between 0.333 and 0.334`.
+None.
 
 ## Rules that must always hold
 1. A term that I'm given is the true next term of my number, so it's never taken back.
@@ -36,12 +35,13 @@
   bounds and its count of reads.
 - `best_ratio` goes by the bounds alone, so it never answers while they're `:unbounded`, even if a
   limit on one side would settle it.
-- No expression is refused for its size. A number that's used twice is copied, and a very deep
-  expression runs out of memory or stack.
+- No expression is refused for its size or its depth. A number that's used twice is copied, and a
+  very deep expression runs out of memory or stack.
 - A list that ends in 1 is read in its shorter form, so [4, 2, 1] gives the terms 4, 3. A result
   never ends in 1 either, unless that's its only term.
 - A negative number has a negative whole part and positive terms after it: -1/3 is [-1, 1, 2].
 - A number made from a ratio is known exactly from the start, and costs none of the work limit.
+- The ends of a step's bounds are in lowest terms, as its ratio is.
 - Stepping a finished expansion says `:finished` again, with the same ratio and bounds.
 - A work limit of 0 reads nothing, and still gives a term that's already certain.
 - Zero times a division by zero, and one over it, are still divisions by zero.
@@ -49,9 +49,9 @@
   minus itself, may have the other number read beside it until then.
 - In `best_ratio`, a tie goes to the smaller denominator, and then to the ratio nearer zero. The
   limit on the numerator ignores its sign.
-- A train has 1 to 3 stages, and each gear has 1 to 1,000 teeth. A range has at most 256 sizes, which
-  may each be used any number of times. A box has at most 50 gears and at least two for each stage,
-  and each may be used once. Any other request is refused before a term is read.
+- A train has 1 to 3 stages, and each gear has 1 to 1,000 teeth. A range has at most 256 sizes,
+  which may each be used any number of times. A box has at most 50 gears and at least two for each
+  stage, and each may be used once. Any other request is refused before a term is read.
 - A tie between trains goes to the fewest teeth in all, then to the smaller ratio, then to the
   smaller drivers, and then to the smaller driven gears, compared in rising order.
 - A train's smallest driver meshes with its smallest driven gear, and so on upward.
@@ -60,6 +60,7 @@
   train and that error are both settled, the request fails as unsettled.
 - So a train for finite inputs is unsettled until their exact value is reached, however close the
   bounds are. A part that's exact as soon as it's made, such as √4 or 0 × √2, counts as finite.
+- A train for long finite inputs may be unsettled until I raise the work limit.
 - A request for a train with several faults is refused for the first of these: the stages, a tooth
   count, the range's order or size, or the box's size, and then the work limit.
 - A bad limit is refused even if the answer needs no reading, or is a division by zero.
@@ -69,6 +70,6 @@
   exactly the places asked for. With 0 places there's no point. If all its digits are zero, it has
   no minus sign.
 - A ratio's decimal is the nearest, and a half goes away from zero.
-- Rules 2 and 9 hold for bounds in decimals too. So the low end is rounded down and the high end up,
-  and an exact value that doesn't fit the places is `between` the decimals on either side of it.
+- Rules 2 and 9 hold for bounds in decimals too. So the low end is rounded down and the high end up.
+- An exact value that doesn't fit the places prints as `between` the decimals on either side of it.
 - Places run from 0 to 1,000. Any other number fails, even for unbounded bounds, and never panics.

@@ -68,7 +68,9 @@ number of terms shows whether √2 × √2 is below 2, so only its bounds improv
 resumes a limit of its own.
 
 A step fails with `DivisionByZero` if a divisor is found to be zero. One that can't be told from
-zero, such as √2 × √2 - 2, leaves the result unsettled and unbounded.
+zero, such as √2 × √2 - 2, leaves the result unsettled and unbounded, but doesn't hide another that
+is zero. If reading every input in turn would settle a term or show a division by zero, then
+resuming does too. Zero times a number reads only the inputs of its divisors.
 
 `number.best_ratio(max_denominator, max_numerator)` returns the closest of all the ratios within
 those limits, and the second is optional. It needs only the bounds, so it gives 2/1 for √2 × √2. If
@@ -161,8 +163,8 @@ error: between 0.000000001489469 and 0.000000001489470
 ```
 To run that here, use `stet run demo/decimals.stet`.
 
-A ratio is rounded to the nearest, and a half goes away from zero. **Bounds are rounded outward,** so
-they still contain the true value, and they only say `exactly` if every digit fits.
+A ratio is rounded to the nearest, and a half goes away from zero. **Bounds are rounded outward,**
+so they still contain the true value, and they only say `exactly` if every digit fits.
 
 | As fractions | To 3 places |
 |-|-|
@@ -176,30 +178,33 @@ Places run from 0 to 1,000, and any other number fails with `InvalidPlaces`. No 
 more places don't make the bounds themselves any closer.
 
 ## Speed
+One plain number is quick to step through: 50,000 steps of √2 take 0.3 s, and a whole fraction with
+19,000 digits a side takes 0.2 s. A running total of 10,000 plain ratios takes 0.1 s.
+
 A hundred terms of √2 + √3 take about 2 ms, and 3,000 take a second. Twenty terms of a sum of 100
 square roots take under a second. The work limit counts terms and not time, and each term costs more
 than the last: √2 × √2 takes 6 ms to read 1,000 terms, and 6 s to read 20,000.
 
 Three stages for √2 + 1/3 take about 15 ms from 12 to 127 teeth, and 0.2 s and 70 MB from 256 sizes.
-An exact error takes every term of a finite input: 1.5 s for 10,000 terms, and 10 s for 20,000.
+An exact error takes every term of a finite input, which is under 0.1 s for 20,000 terms.
 
 A ratio of 100,000 digits takes under 10 ms to write to 1,000 places.
 
 A number that's used twice is copied and worked out twice, unless it's made only of ratios. So each
 `x = x.add(x)` doubles the size, and after 14 of them a term takes over half a minute.
 
-Nesting is slow too, so combine many numbers in pairs, and then the pairs. The first term of 400
-roots takes 0.05 s that way, and 3 s as a running total. Adding 1/3 to a root 10,000 times takes a
-second, and 40,000 times takes 360 MB. Somewhere past 200,000 deep, a step panics for lack of stack.
+Nesting is slow too, so combine many roots or lists in pairs, and then the pairs. The first term of
+400 roots takes 0.05 s that way, and 3 s as a running total. Adding 1/3 to √2 10,000 times takes a
+second, and 40,000 times takes 15 s and 1.4 GB. No expression is refused for its depth, so a far
+deeper one runs out of memory or stack.
 
 ## What's proved
 With finite inputs, the proofs are about the true value. For an endless input, they hold for every
 fraction that begins with enough of its terms. Those fractions close in on the true value, but the
 prover doesn't check that last step.
 
-**With an endless input, it's proved that an answer is right, and not that you get one.** Nothing is
-proved about which input is read next. So a call may stay unsettled, or not report a division by
-zero, even though reading another input would settle it.
+**With an endless input, it's proved that an answer is right, and not that you get one.** Which
+input is read next is only tested, and so is the rule that none which matters is left unread.
 
 **Numbers** (confrac.stet)
 - A whole number, a ratio or a finite list has the value that you asked for.
@@ -220,8 +225,13 @@ zero, even though reading another input would settle it.
   many. `terms_read` counts them all.
 - A step only reads, or is unsettled, while the input terms so far allow two different next terms
   or a division by zero. An input that's used twice counts as two unrelated ones, as in √2 - √2.
-- If the inputs are fractions and finite lists, stepping with a work limit of 1 or more comes to an
-  end. It gives the exact answer as its ratio and its bounds, or fails if it divides by zero.
+- If the inputs are fractions and finite lists, stepping with a work limit from 1 to 2^56 comes to
+  an end. It gives the exact answer as its ratio and its bounds, or fails if it divides by zero.
+
+**Limits** (confrac.stet, expansion.stet, with the ranges in core/limits.stet)
+- A step or `best_ratio` fails with `InvalidLimit` just when a limit is out of range, and so does
+  `best_train` if its stages and gears are allowed. They read no term then. Checking a limit never
+  panics.
 
 **Both `best_ratio` and `best_train`** (confrac.stet)
 - A division by zero never gives an answer. A number that has a value never fails with
@@ -257,8 +267,9 @@ bounds, and those hold no input.
 ## What's checked at run time
 The proofs cover the calls that return, and rely on the claims of `big`. These are checked on every
 call, and would panic:
-- `big`'s greatest common divisor does divide, and its whole square root is right.
-- The bounds' denominators have the right sign.
+- A common factor that's taken out of a fraction does divide, and `big`'s whole square root is
+  right.
+- The denominators of a step's ratio and bounds have the right sign.
 - Your rule's terms are at least 1.
 - A request that's allowed has some train, and the search's numbers fit their types.
 
@@ -268,8 +279,12 @@ Running out of stack on a very deep expression, or out of memory, isn't ruled ou
 Most of these are compared with schoolbook fractions on generated expressions (tests/model.tests),
 and trains with a model that tries every one (tests/train_model.tests).
 - With endless inputs, the bounds close in and never widen.
-- They close in about as fast as if every input were read in turn (tests/reading.tests). That test
-  has no finite inputs.
+- They close in about as fast as if every input were read in turn (tests/reading.tests).
+- A term, an exact value or a division by zero that reading in turn would show is found too, either
+  way round (tests/in_turn.tests).
+- Zero times a number reads only the inputs of its divisors (core/node.tests).
+- Long running totals of ratios, and long runs of steps through one number, take under ten seconds
+  (test/long_totals.stet, test/every_total.stet, test/long_expansions.stet).
 - Resuming in small steps gives what one large step does.
 - The bounds' ends, a train's ratio and a `Ratio` that you make are in lowest terms.
 - `best_ratio` comes to an end, and reads at most twice what its answer needs.
@@ -278,5 +293,5 @@ and trains with a model that tries every one (tests/train_model.tests).
 - The default work limit is 1,000, and a rule is only asked for the terms that are read.
 - `to_decimal` gives its answer without a panic, even for a ratio of 100,000 digits
   (tests/decimal_model.tests, test/largest_decimals.stet).
-- Which `InvalidTerms`, `InvalidRequest` or `InvalidPlaces` a call fails with, the messages,
-  `to_float`, and how ratios, bounds and trains print as fractions.
+- Which `InvalidTerms`, `InvalidRequest`, `InvalidLimit` or `InvalidPlaces` a call fails with, the
+  messages, `to_float`, and how ratios, bounds and trains print as fractions.

@@ -70,17 +70,23 @@ resumes a limit of its own.
 A step fails with `DivisionByZero` if a divisor is found to be zero. One that can't be told from
 zero, such as √2 × √2 - 2, leaves the result unsettled and unbounded, but doesn't hide another that
 is zero. If reading every input in turn would settle a term or show a division by zero, then
-resuming does too. Zero times a number reads only the inputs of its divisors.
+resuming does too.
+
+Once a factor is known to be zero, the product reads only the inputs of its divisors. A zero that
+has to be read, such as the list [0] or a list minus itself, may have the other factor read beside
+it until then.
 
 `number.best_ratio(max_denominator, max_numerator)` returns the closest of all the ratios within
-those limits, and the second is optional. It needs only the bounds, so it gives 2/1 for √2 × √2. If
+those limits. The second is optional, and ignores the sign. A tie goes to the smaller denominator,
+and then to the ratio nearer zero. It needs only the bounds, so it gives 2/1 for √2 × √2. If
 the bounds still allow more than one at the work limit, it fails with `Unsettled`, which has them.
 That can't be resumed, but you can pass a larger `work_limit`, which is for each term. It reads at
 most twice what its answer needs, so a large limit costs little unless it can't find one.
 
 ## Limits
 You can pass on whatever your user types. A limit that's out of range fails with `InvalidLimit`
-before a term is read, and the failure holds the number.
+before a term is read, and the failure holds the number. That's so even if the answer needs no
+reading, or is a division by zero.
 
 | Limit | Its range | The failure |
 |-|-|-|
@@ -135,7 +141,8 @@ A gear has 1 to 1,000 teeth. Any other request fails with `InvalidRequest` befor
 | `error` | Bounds on that ratio minus the true value. They're exact if the inputs are finite, and otherwise exact or at most 1/10^15 apart. |
 
 A value out of reach, even a negative one, gets the closest train. A tie goes to the fewest teeth in
-all, then to the smaller ratio, the smaller drivers and the smaller driven gears.
+all, then to the smaller ratio, the smaller drivers and the smaller driven gears, compared in rising
+order.
 
 Like `best_ratio`, it needs only the bounds, and takes a `work_limit` for each term. If a term uses
 that up before the train and its error are both settled, it fails with `Unsettled`, which has the
@@ -164,7 +171,8 @@ error: between 0.000000001489469 and 0.000000001489470
 To run that here, use `stet run demo/decimals.stet`.
 
 A ratio is rounded to the nearest, and a half goes away from zero. **Bounds are rounded outward,**
-so they still contain the true value, and they only say `exactly` if every digit fits.
+so they still contain the true value, and they only say `exactly` if every digit fits. A decimal
+has at least one digit before its point, and has no minus sign if all its digits are zero.
 
 | As fractions | To 3 places |
 |-|-|
@@ -195,8 +203,8 @@ A number that's used twice is copied and worked out twice, unless it's made only
 
 Nesting is slow too, so combine many roots or lists in pairs, and then the pairs. The first term of
 400 roots takes 0.05 s that way, and 3 s as a running total. Adding 1/3 to √2 10,000 times takes a
-second, and 40,000 times takes 15 s and 1.4 GB. No expression is refused for its depth, so a far
-deeper one runs out of memory or stack.
+second, and 40,000 times takes 15 s and 1.4 GB. No expression is refused for its size or its
+depth, so a far deeper one runs out of memory or stack.
 
 ## What's proved
 With finite inputs, the proofs are about the true value. For an endless input, they hold for every
@@ -282,7 +290,8 @@ and trains with a model that tries every one (tests/train_model.tests).
 - They close in about as fast as if every input were read in turn (tests/reading.tests).
 - A term, an exact value or a division by zero that reading in turn would show is found too, either
   way round (tests/in_turn.tests).
-- Zero times a number reads only the inputs of its divisors (core/node.tests).
+- Once a factor is known to be zero, the product reads only the inputs of its divisors
+  (core/node.tests).
 - Long running totals of ratios, and long runs of steps through one number, take under ten seconds
   (test/long_totals.stet, test/every_total.stet, test/long_expansions.stet).
 - Resuming in small steps gives what one large step does.

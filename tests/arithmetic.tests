@@ -113,6 +113,16 @@ test "zero times a quotient reads only the divisor" {
   expect step.bounds == :exactly(Ratio(0, 1)) and step.rest.terms_read == 1
 }
 
+test "a product reads only its divisors once its zero is known" {
+  (list, root) = (Number.finite([0]), Number.sqrt(2))
+  quotient = Number.sqrt(3).div(Number.sqrt(5).div(root))
+  (product, reads) =
+    each((Number.whole(0).mul(quotient), 2), (root.mul(list), 2), (list.mul(root), 1))
+
+  expect first_term_and_reads(product) == "0 after {reads}"
+  expect product.expand().step().bounds == :exactly(Ratio(0, 1))
+}
+
 test "zero times a quotient still fails if the divisor is zero" {
   list = Number.finite([4, 2, 6])
   expect Number.whole(0)

@@ -39,6 +39,17 @@ test "the first term keeps to the work limit" {
     and failure.bounds == :between(Ratio(1, 1), Ratio(4, 1))
 }
 
+test "a ratio needs none of the work limit" {
+  expect Number.ratio(355, 113).best_ratio(10, work_limit: 0) == Ratio(22, 7)
+}
+
+test "a value that's only bounded on one side is unsettled" {
+  // One term shows that this is above 1, which would be enough to choose 1/1.
+  golden = Number.whole(1).div(Number.repeating([0], [1]))
+  expect golden.best_ratio(1, 1, work_limit: 1) fails Unsettled { bounds: :unbounded }
+  expect golden.best_ratio(1, 1, work_limit: 2) == Ratio(1, 1)
+}
+
 test "each later term has the same work limit to itself" {
   // Two reads give the term 0, and two more put each root between 4/3 and 3/2.
   expect hidden_half().best_ratio(1, work_limit: 2) fails Unsettled(failure)

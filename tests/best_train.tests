@@ -83,6 +83,14 @@ test "the work limit is for each term, and is 1,000 unless it's given" {
   expect "{root_two().best_train(1, usual, work_limit: 1)}" == "99/70 = 99/70"
 }
 
+test "a work limit of 0 is enough for a ratio, but not for a root" {
+  train = Number.ratio(40, 127).best_train(3, :box(lathe), work_limit: 0)
+  expect "{train}, {train.error}" == "30/40 x 35/50 x 45/75 = 63/200, exactly 1/25400"
+  expect Number.sqrt(2).best_train(3, :box(lathe), work_limit: 0) fails Unsettled {
+    bounds: :unbounded,
+  }
+}
+
 test "a train that's certain is unsettled while its error isn't" {
   expect root_two().mul(root_two()).best_train(1, :range(20, 20), work_limit: 20) fails Unsettled {
     bounds: :between(_, _),
@@ -108,6 +116,13 @@ test "finite inputs give an exact error, long after the bounds are close" {
   expect zero.best_train(1, :range(20, 20), work_limit: 120) fails Unsettled { .. }
 }
 
+test "a part that's exact as soon as it's made counts as finite" {
+  two = Number.sqrt(4).add(Number.whole(0).mul(Number.sqrt(2)))
+  train = two.add(Number.finite(List.filled(80, 1))).best_train(1, :range(20, 20))
+  expect "{train}" == "20/20 = 1/1"
+  expect "{train.error}" == "exactly -61305790721611591/23416728348467685"
+}
+
 fn never_read(position: Int) -> confrac.Term { panic("term {position} was read") }
 
 fn refusal(stages: Int, gears: Gears) -> InvalidRequest? {
@@ -126,4 +141,10 @@ test refusal {
   1, :box([30, -20, 40])       => :tooth_count(-20)
   1, :box(List.filled(51, 20)) => :too_many_gears
   2, :box([20, 30, 40])        => :too_few_gears
+}
+
+test "a tooth count is refused before a box's size, and both before the work limit" {
+  crowded = Gears.box(List.filled(50, 20) + [1001])
+  expect root_two().best_train(1, crowded, -1) fails InvalidRequest.tooth_count(1001)
+  expect root_two().best_train(2, :box([20, 30, 40]), -1) fails InvalidRequest.too_few_gears
 }

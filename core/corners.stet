@@ -1,14 +1,10 @@
 // What a form's values at the ends of its operands' ranges say about all the values in between.
 part proofs/corners, proofs/reach
 
-import big { Integer }
 import ./form { Form }
 import ./pair { Pair, order_is_transitive, order_passes_through }
 import ./point { Point }
 import ./range { Mark, Range }
-
-// Which of an operation's operands need to be read.
-pub type Need = left | right | both
 
 // The form's value at each pair of marks, with a row for each of the left operand's.
 pub type Corners {
@@ -209,57 +205,3 @@ fn Corners.span(self, finite: Size) -> Range {
 
   if low == high { :exactly(@points[low]) } else { :between(@points[low], @points[high]) }
 }
-
-// Returns the operand whose inputs leave the result less certain, on average. It's never one that's
-// known exactly, unless both are.
-//
-// Going by an operand's whole width would have a running total read until it's as narrow as the one
-// input that's added next, so each operation would double the precision asked of those before it.
-pub fn Corners.need(self, left_inputs: Size, right_inputs: Size) -> Need {
-  claim if @rows > 1 or @columns > 1 {
-    (result is :right or @rows > 1) and (result is :left or @columns > 1)
-  }
-
-  // An exact operand has the fewest marks, and one that could be anywhere has the most.
-  if @rows != 2 or @columns != 2 {
-    return if @rows >= @columns { :left } else { :right }
-  }
-
-  (low_low, low_high, high_low, high_high) = (@points[0], @points[1], @points[2], @points[3])
-
-  // An operand that can take the bottom to zero comes first, since the result has no limit there.
-  // The right one is tried first because it may be a divisor.
-  if signs_differ(low_low, low_high) or signs_differ(high_low, high_high) { return :right }
-  if signs_differ(low_low, high_low) or signs_differ(low_high, high_high) { return :left }
-
-  by_left = [Edge(low_low, high_low), Edge(low_high, high_high)]
-  by_right = [Edge(low_low, low_high), Edge(high_low, high_high)]
-
-  // In a product of two numbers that could each be zero, reading either one narrows all four edges
-  // alike. So the widths would choose the same one for ever, though the other may be exactly zero.
-  if turns_around(by_left) and turns_around(by_right) { return :both }
-
-  // Rather than divide each width by its own count, this multiplies it by the other's.
-  if widest(by_left, right_inputs) >= widest(by_right, left_inputs) { :left } else { :right }
-}
-
-fn signs_differ(a: Point, b: Point) -> Bool { a.bottom.sign() != b.bottom.sign() }
-
-// How far the result moves between two corners. That's `gap` over a number of about this many bits.
-type Edge { gap: Integer, bottom_bits: Size }
-
-fn Edge.new(from: Point, to: Point) -> Edge {
-  bottom_bits = from.bottom.magnitude.bit_length() + to.bottom.magnitude.bit_length()
-  Edge { gap: from.gap_to(to), bottom_bits }
-}
-
-// Returns the base 2 logarithm of `scale` times the edge's length, to within 2.
-fn Edge.bits(self, scale: Size) -> Int {
-  gap = @gap.mul_int(scale)
-  if gap.is_zero() { Int.min_value() } else { gap.magnitude.bit_length() - @bottom_bits }
-}
-
-fn widest(edges: [Edge; 2], scale: Size) -> Int { max(edges[0].bits(scale), edges[1].bits(scale)) }
-
-// Returns true if the result rises along one edge and falls along the other.
-fn turns_around(edges: [Edge; 2]) -> Bool { edges[0].gap.sign() * edges[1].gap.sign() < 0 }

@@ -1,8 +1,8 @@
 // A number that's partly worked out: an input, or an operation on two more such numbers.
-part proofs/node, proofs/doubt
+part choice, proofs/node, proofs/doubt
 
 import big { Integer }
-import ./corners { Corners, Need, can_meet, same_operands }
+import ./corners { Corners, can_meet, same_operands }
 import ./form { Form, Operator }
 import ./pair { Pair }
 import ./point { Point }
@@ -17,20 +17,9 @@ pub type Node { pub readonly range: Range, feed: Feed }
 // Where a node learns more from. An operation that's exact or undefined needs nothing.
 type Feed = nothing | source(Source) | operation(Operation)
 
-type Side = left | right
-
-// `has_open_divisor` means that the right operand is a divisor, and may yet be zero. `inputs`
-// counts the inputs under it that can still be read, or just its divisors' while it's doubtful.
-// `turn` says which of those is next, while both operands are needed.
-type Operation {
-  form: Form,
-  left: Node,
-  right: Node,
-  has_open_divisor: Bool,
-  to_read: Side = :left,
-  inputs: Size = 0,
-  turn: Size = 0,
-}
+// `has_open_divisor` means that the right operand is a divisor, and may yet be zero. It's only kept
+// up to date while the left operand is doubtful.
+type Operation { form: Form, left: Node, right: Node, has_open_divisor: Bool, choice: Choice }
 
 // There's an input term to read, unless the range is final.
 spec fn Node.is_ready(self) -> Bool {
@@ -48,7 +37,7 @@ spec fn Node.is_ready(self) -> Bool {
 }
 
 spec fn Operation.can_read(self) -> Bool {
-  if @to_read is :left { not @left.range.is_final() } else { not @right.range.is_final() }
+  if @choice.operand is :left { not @left.range.is_final() } else { not @right.range.is_final() }
 }
 
 // The range holds all that the form can make of its operands' ranges, and nothing else.
@@ -219,6 +208,7 @@ pub fn Node.combine(take left: Node, operator: Operator, take right: Node) -> No
     left,
     right,
     has_open_divisor: operator is :div,
+    choice: Choice {},
   }
 
   spec start = operation
@@ -263,22 +253,6 @@ pub fn Node.has_endless_input(self) -> Bool {
     :source(source) => source.is_endless()
     :operation(operation) =>
       operation.left.has_endless_input() or operation.right.has_endless_input()
-  }
-}
-
-fn Node.inputs(self) -> Size {
-  match @feed {
-    :nothing => 0
-    :source(_) => 1
-    :operation(operation) => operation.inputs
-  }
-}
-
-fn Operation.count_inputs(self, need: Need) -> Size {
-  match need {
-    :left => @left.inputs()
-    :right => @right.inputs()
-    :both => @left.inputs() + @right.inputs()
   }
 }
 
@@ -418,7 +392,7 @@ fn Operation.read(edit self) {
     fewer_terms(@right, y, depth)
   }
 
-  match @to_read {
+  match @choice.operand {
     :left => @left.read()
     :right => @right.read()
   }
@@ -457,64 +431,32 @@ fn Operation.catch_up(edit self) -> Range {
 
   if @left.range is :undefined or @right.range is :undefined { return :undefined }
 
-  corners = Corners.of(@form, @left.range, @right.range) else return @check_divisors()
-  range = corners.range()
-  if range is :doubtful and not @right.range.is_final() {
-    // The right operand is a divisor that might be zero, and the left can't settle that.
-    @inputs = @count_inputs(:right)
-    @choose(:right)
-  } else {
-    @inputs = @count_inputs(:both)
-    @choose(corners.need(@left.inputs(), @right.inputs()))
-  }
+  corners = Corners.of(@form, @left.range, @right.range)
+  range = if corners is some(known) { known.range() } else { @check_divisor() }
+  @choice = @choose(range, corners)
 
   prove every value: Pair, depth: Int {
     if @may_be(value, depth) { range.describes(value) }
   }
 
   prove every depth: Int {
-    not @left.may_divide_by_zero(depth) and not @right.may_divide_by_zero(depth)
+    corners is none or not (@left.may_divide_by_zero(depth) or @right.may_divide_by_zero(depth))
   }
 
   prove every depth: Int { not range.is_known() or not @may_be_infinite(depth) }
   range
 }
 
-// While some divisor might be zero, there's nothing to learn but whether one is. Any of them may
-// be, so they're all read in turn. Returns the new range.
-fn Operation.check_divisors(edit self) -> Range {
-  // A divisor of zero leaves no value, whatever the left operand turns out to be.
+// Returns the range while an operand is doubtful. The operation is doubtful too, unless its own
+// divisor is zero, which leaves no value whatever the left operand turns out to be.
+fn Operation.check_divisor(edit self) -> Range {
   if @has_open_divisor and Corners.of(@form, Range.anywhere(), @right.range) is some(corners) {
     range = corners.range()
     if range is :undefined { return :undefined }
     @has_open_divisor = range is :doubtful
   }
 
-  needs_right = @right.range is :doubtful or (@has_open_divisor and not @right.range.is_final())
-  need: Need = if @left.range is not :doubtful {
-    :right
-  } else if needs_right {
-    :both
-  } else {
-    :left
-  }
-
-  @inputs = @count_inputs(need)
-  @choose(need)
   :doubtful
-}
-
-// If both operands are needed, each has as many turns as it has inputs. Taking one turn each would
-// halve an input's share of the reads at every operation above it.
-fn Operation.choose(edit self, need: Need) {
-  match need {
-    :left => @to_read = :left
-    :right => @to_read = :right
-    :both => {
-      @to_read = if @turn < @left.inputs() { :left } else { :right }
-      @turn = if @turn < @inputs - 1 { @turn + 1 } else { 0 }
-    }
-  }
 }
 
 // Moves one certain term from an operand into the form. Returns false if neither has one.

@@ -113,7 +113,7 @@ fn node_of(expression: Expression) -> Node {
 
 fn path_to_read(node: Node) -> Text {
   :operation(operation) = node.feed else return ""
-  match operation.to_read {
+  match operation.choice.operand {
     :left => "l{path_to_read(operation.left)}"
     :right => "r{path_to_read(operation.right)}"
   }

@@ -1,6 +1,6 @@
 // Checks that a node knows all that the terms read so far can tell it, and no more. The model is
 // schoolbook interval arithmetic on those terms.
-import /tests/fraction { Fraction }
+import /tests/support/fraction { Fraction }
 import ./pattern { Pattern }
 
 type Whole = Int where -2 <= it <= 2

@@ -2,31 +2,25 @@
 // comes first, second or both.
 import big { Integer }
 import confrac { Number, Ratio }
+import /tests/support/fraction { Fraction }
+import /tests/support/sample { Model, Operator, Sample, combine }
 
 type Problem = wrong_answer | too_slow
-type Operator = add | sub | mul | div
 
 const count = 10_000
 
-// A number, and its value by the schoolbook rules.
-data Sample { number: Number, top: Integer, bottom: Integer }
+// The value by the schoolbook rules, which is never reduced.
+data Total { value: Fraction }
 
-fn ratio(top: Int, bottom: Int) -> Sample {
-  Sample {
-    number: Number.ratio(top, bottom),
-    top: Integer.from_int(top),
-    bottom: Integer.from_int(bottom),
+Total is Model {
+  fn combine(self, operator: Operator, other: Total) -> Total {
+    Total { value: operator.apply(@value, other.value) else panic("no ratio here is zero") }
   }
 }
 
-fn combine(take a: Sample, operator: Operator, take b: Sample) -> Sample {
-  (left, right, bottoms) = (a.top.mul(b.bottom), b.top.mul(a.bottom), a.bottom.mul(b.bottom))
-  match operator {
-    :add => Sample { number: a.number.add(b.number), top: left.add(right), bottom: bottoms }
-    :sub => Sample { number: a.number.sub(b.number), top: left.sub(right), bottom: bottoms }
-    :mul => Sample { number: a.number.mul(b.number), top: a.top.mul(b.top), bottom: bottoms }
-    :div => Sample { number: a.number.div(b.number), top: left, bottom: right }
-  }
+fn ratio(top: Int, bottom: Int) -> Sample<Total> {
+  value = Fraction { top: Integer.from_int(top), bottom: Integer.from_int(bottom) }
+  Sample { number: Number.ratio(top, bottom), model: Total { value } }
 }
 
 fn expect_in_time(began: MonotonicTime) {
@@ -46,7 +40,7 @@ fn check_total(operator: Operator, goes_first: Bool) {
     expect_in_time(began)
   }
 
-  expect_value(total.number, Ratio.from_big(total.top, total.bottom))
+  expect_value(total.number, Ratio.from_big(total.model.value.top, total.model.value.bottom))
   expect_in_time(began)
   Console.print("{operator}, {count} times, in {Clock.monotonic() - began}")
 }

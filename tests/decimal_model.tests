@@ -2,7 +2,7 @@
 // for.
 import big { Integer }
 import confrac { Bounds, Ratio }
-import ./fraction { Fraction }
+import ./support/fraction { Fraction }
 
 // A bottom with many twos and fives makes halves, and values that just fit the places.
 type Exponent = Int where 0 <= it <= 4

@@ -1,7 +1,7 @@
 // Zeros that only show as their inputs are read. An endless one never does.
 import big { Integer }
 import confrac { Bounds, DivisionByZero, Number, Progression, Ratio }
-import ./fraction { Fraction }
+import ./support/fraction { Fraction }
 
 fn minus_itself(number: Number) -> Number { number.sub(number) }
 

@@ -1,8 +1,8 @@
 // Whatever reading every input in turn would show, the package shows too, in at most twice the
 // reads. The model is schoolbook interval arithmetic on the first terms of every input.
-import big { Integer }
-import confrac { DivisionByZero, Number, Step }
-import ./fraction { Fraction }
+import ./support/fraction { Fraction }
+import ./support/interval { Interval, constant, endless_input, finite_input, step_after }
+import ./support/sample { Operator, Sample, combine }
 
 // This is more than any finite input has.
 const depth = 8
@@ -11,7 +11,6 @@ type Whole = Int where -2 <= it <= 2
 type Term = Int where 1 <= it <= 30
 type Terms = List<Term> where it.size <= 4
 type Input = finite(Whole, Terms) | endless(Whole, Term)
-type Operator = add | sub | mul | div
 
 // A hidden zero is an input minus itself.
 type Expression =
@@ -20,82 +19,27 @@ type Expression =
   | hidden_zero(Input)
   | operation(Expression, Operator, Expression)
 
-type Known = undefined | doubtful | within(Fraction, Fraction)
-
-data Sample { number: Number, known: Known, inputs: Int }
-
-fn spanning(take ends: List<Fraction>) -> Known {
-  ends.sort_with((a, b) => a.compare(b) < 0)
-  :within(ends[0], ends[ends.size - 1])
-}
-
-fn value_of(terms: [Int]) -> Fraction {
-  Fraction.from_terms(terms.map(term => Integer.from_int(term)))
-}
-
-fn sample_of_input(input: Input) -> Sample {
+fn sample_of_input(input: Input) -> Sample<Interval> {
   match input {
-    :finite(whole, rest) => {
-      terms = [Int(whole)] + rest.map(term => Int(term))
-      Sample { number: Number.finite(terms), known: spanning([value_of(terms)]), inputs: 1 }
-    }
-    :endless(whole, term) => {
-      start = [Int(whole)] + List.filled(depth - 2, Int(term))
-      known = spanning([value_of(start + [term]), value_of(start + [term + 1])])
-      Sample { number: Number.repeating([whole], [term]), known, inputs: 1 }
-    }
+    :finite(whole, rest) => finite_input([Int(whole)] + rest.map(term => Int(term)))
+    :endless(whole, term) => endless_input(whole, term, depth)
   }
 }
 
-fn apply(left: Known, operator: Operator, right: Known) -> Known {
-  if left is :undefined or right is :undefined { return :undefined }
-  :within(c, d) = right else return :doubtful
-  if operator == :div and c.top.is_zero() and d.top.is_zero() { return :undefined }
-  if operator == :div and c.top.sign() * d.top.sign() <= 0 { return :doubtful }
-  :within(a, b) = left else return :doubtful
-  spanning([a, b].flat_map(x => [c, d].map(y => match operator {
-    :add => x.add(y)
-    :sub => x.sub(y)
-    :mul => x.mul(y)
-    :div => x.mul(y.inverse() else panic("the divisor isn't zero"))
-  })))
-}
-
-fn combine(a: Sample, operator: Operator, b: Sample) -> Sample {
-  number = match operator {
-    :add => a.number.add(b.number)
-    :sub => a.number.sub(b.number)
-    :mul => a.number.mul(b.number)
-    :div => a.number.div(b.number)
-  }
-
-  Sample { number, known: apply(a.known, operator, b.known), inputs: a.inputs + b.inputs }
-}
-
-fn sample_of(expression: Expression) -> Sample {
+fn sample_of(expression: Expression) -> Sample<Interval> {
   match expression {
-    :constant(value) => Sample {
-      number: Number.whole(value),
-      known: spanning([value_of([value])]),
-      inputs: 0,
-    }
+    :constant(value) => constant(value)
     :input(input) => sample_of_input(input)
     :hidden_zero(input) => combine(sample_of_input(input), :sub, sample_of_input(input))
     :operation(left, operator, right) => combine(sample_of(left), operator, sample_of(right))
   }
 }
 
-// Returns the step that's reached when the reads run out, or none for a division by zero.
-fn step_after(number: Number, reads: Size) -> Step? {
-  var step = number.expand().step(reads) catch DivisionByZero(_) { return none }
-  while step.outcome is :term(_) { step = step.rest.step(reads - step.rest.terms_read) }
-  step
-}
-
-fn keeps_up(sample: Sample) -> Bool {
-  if sample.known is :doubtful { return true }
-  step = step_after(sample.number, 2 * depth * sample.inputs) else return sample.known is :undefined
-  :within(least, most) = sample.known else return false
+fn keeps_up(sample: Sample<Interval>) -> Bool {
+  Interval { known, inputs } = sample.model
+  if known is :doubtful { return true }
+  step = step_after(sample.number, 2 * depth * inputs) else return known is :undefined
+  :within(least, most) = known else return false
   if least.terms(1) == most.terms(1) and step.ratio is none { return false }
   match step.bounds {
     :exactly(_) => true
@@ -120,7 +64,7 @@ data Link { zero: Input, goes_first: Bool }
 type Links = List<Link> where 1 <= it.size <= 4
 type Length = Int where 1 <= it <= 12
 
-fn hidden_zero(input: Input, is_divisor: Bool) -> Sample {
+fn hidden_zero(input: Input, is_divisor: Bool) -> Sample<Interval> {
   zero = Expression.hidden_zero(input)
   sample_of(if is_divisor { :operation(:constant(1), :div, zero) } else { zero })
 }

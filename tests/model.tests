@@ -4,7 +4,8 @@
 // tell the cut input from the endless one, so all it says has to be exactly true of that fraction.
 import big { Integer }
 import confrac { Bounds, DivisionByZero, Number, Progression, Ratio }
-import ./fraction { Fraction }
+import ./support/fraction { Fraction }
+import ./support/sample { Model, Operator, Sample, combine }
 
 const step_count = 8
 const cut_after = 200
@@ -18,7 +19,6 @@ type Cycle = List<(Term, Growth)> where 1 <= it.size <= 3
 type WorkLimit = Int where 0 <= it <= 20
 
 type Input = ratio(Whole, Term) | finite(Whole, Terms) | endless(Whole, Terms, Cycle)
-type Operator = add | sub | mul | div
 
 // Each link combines the result so far with a new input, or with an earlier result.
 type Operand = new(Input) | earlier(u8)
@@ -26,18 +26,28 @@ data Link { operator: Operator, operand: Operand, goes_first: Bool }
 type Links = List<Link> where it.size <= 4
 
 // The value is none after a division by zero. A tiny divisor may be a zero that the cut has hidden.
-data Sample { number: Number, value: Fraction?, has_tiny_divisor: Bool = false }
+data Exact { value: Fraction?, has_tiny_divisor: Bool = false }
+
+Exact is Model {
+  fn combine(self, operator: Operator, other: Exact) -> Exact {
+    is_tiny = operator == :div and other.value is some(y) and is_below_power_of_half(y, 100)
+    Exact {
+      value: if (@value, other.value) is (some(x), some(y)) { operator.apply(x, y) } else { none },
+      has_tiny_divisor: is_tiny or @has_tiny_divisor or other.has_tiny_divisor,
+    }
+  }
+}
 
 fn is_below_power_of_half(value: Fraction, exponent: Size) -> Bool {
   value.top.abs().shl(exponent).compare(value.bottom) < 0
 }
 
-fn sample_of(input: Input) -> Sample {
+fn sample_of(input: Input) -> Sample<Exact> {
   var terms = List<Int>()
   number = match input {
     :ratio(top, bottom) => {
       value = Fraction { top: Integer.from_int(top), bottom: Integer.from_int(bottom) }
-      return Sample { number: Number.ratio(top, bottom), value }
+      return Sample { number: Number.ratio(top, bottom), model: Exact { value } }
     }
     :finite(whole, rest) => {
       terms.push(whole)
@@ -56,35 +66,11 @@ fn sample_of(input: Input) -> Sample {
     }
   }
 
-  value = Fraction.from_terms(terms.map(term => Integer.from_int(term)))
-  Sample { number, value }
+  Sample { number, model: Exact { value: Fraction.from_ints(terms) } }
 }
 
-fn apply(a: Fraction?, operator: Operator, b: Fraction?) -> Fraction? {
-  (x, y) = (try a, try b)
-  match operator {
-    :add => x.add(y)
-    :sub => x.sub(y)
-    :mul => x.mul(y)
-    :div => x.mul(try y.inverse())
-  }
-}
-
-fn combine(a: Sample, operator: Operator, b: Sample) -> Sample {
-  number = match operator {
-    :add => a.number.add(b.number)
-    :sub => a.number.sub(b.number)
-    :mul => a.number.mul(b.number)
-    :div => a.number.div(b.number)
-  }
-
-  is_tiny = operator == :div and b.value is some(divisor) and is_below_power_of_half(divisor, 100)
-  has_tiny_divisor = is_tiny or a.has_tiny_divisor or b.has_tiny_divisor
-  Sample { number, value: apply(a.value, operator, b.value), has_tiny_divisor }
-}
-
-fn build(first: Input, links: Links) -> Sample {
-  var results: List<Sample> = [sample_of(first)]
+fn build(first: Input, links: Links) -> Sample<Exact> {
+  var results: List<Sample<Exact>> = [sample_of(first)]
   for at, link in links {
     other = match link.operand {
       :new(input) => sample_of(input)
@@ -137,7 +123,7 @@ fn settles(bounds: Bounds, count: Int) -> Bool {
 
 test "terms, ratios and bounds are true" (first: Input, links: Links, work_limit: WorkLimit) {
   sample = build(first, links)
-  value = sample.value else return
+  value = sample.model.value else return
   var rest = sample.number.expand(), given = List<Integer>()
   var bounds = Bounds.unbounded, error: Fraction? = none
   for _ in 0..step_count {
@@ -166,7 +152,7 @@ test "terms, ratios and bounds are true" (first: Input, links: Links, work_limit
 
 test "a term is given as soon as the bounds settle it" (first: Input, links: Links) {
   sample = build(first, links)
-  if sample.value is none { return }
+  if sample.model.value is none { return }
   var rest = sample.number.expand(), given = 0
   for _ in 0..20 {
     // With no work allowed, this shows what was certain before the next read.
@@ -181,7 +167,7 @@ test "a term is given as soon as the bounds settle it" (first: Input, links: Lin
 
 test "resuming in small steps gives what one large step does" (first: Input, links: Links) {
   sample = build(first, links)
-  if sample.value is none { return }
+  if sample.model.value is none { return }
   var rest = sample.number.expand()
   for _ in 0..4 {
     large = rest.step(work_limit: 30)
@@ -213,7 +199,7 @@ test "finite inputs give the exact answer, or divide by zero" (first: Input, lin
   }
 
   sample = build(finite_only(first), finite_links)
-  value = sample.value else {
+  value = sample.model.value else {
     expect sample.number.expand().step() fails DivisionByZero {}
     return
   }
@@ -238,7 +224,7 @@ test "a division by zero never gives an answer" (first: Input, links: Links, las
 
 test "a step that stays unsettled still narrows its bounds" (first: Input, links: Links) {
   sample = build(first, links)
-  if sample.has_tiny_divisor { return }
+  if sample.model.has_tiny_divisor { return }
 
   // Taking a number from itself makes sure that endless inputs leave it unsettled.
   step = sample.number.sub(sample.number).expand().step(work_limit: 600)

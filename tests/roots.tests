@@ -1,5 +1,5 @@
 import confrac { DivisionByZero, NegativeSquare, Number, Ratio }
-import ./fraction { Fraction }
+import ./support/fraction { Fraction }
 import ./helpers { outcomes, steps }
 
 expect outcomes(Number.sqrt(2), 4) == "1 2 2 2"

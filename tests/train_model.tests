@@ -1,7 +1,7 @@
 // Compares `best_train` with a model that tries every train.
 import big { Integer }
 import confrac { Gears, Number, Ratio, Stage, Train }
-import ./fraction { Fraction }
+import ./support/fraction { Fraction }
 import ./helpers { root_two }
 
 data Trial { drivers: List<Int>, driven: List<Int> }

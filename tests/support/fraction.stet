@@ -58,3 +58,7 @@ pub fn Fraction.from_terms(terms: [Integer]) -> Fraction {
 
   value
 }
+
+pub fn Fraction.from_ints(terms: [Int]) -> Fraction {
+  Fraction.from_terms(terms.map(term => Integer.from_int(term)))
+}

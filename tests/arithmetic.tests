@@ -1,15 +1,10 @@
 // The expected terms come from exact fractions that are within 10^-400 of each input.
 import confrac { DivisionByZero, Number, Ratio }
-import ./helpers { e, outcomes, ratios, root_two, steps }
+import ./helpers { e, hidden_two, hidden_zero, outcomes, ratios, root_two, steps }
 
 fn one() -> Number { Number.whole(1) }
 
 fn third() -> Number { Number.finite([0, 3]) }
-
-// No number of terms can show which side of 2 this is on.
-fn hidden_two() -> Number { root_two().mul(root_two()) }
-
-fn hidden_zero() -> Number { hidden_two().sub(Number.whole(2)) }
 
 expect outcomes(root_two().add(third()), 14) == "1 1 2 1 24 1 2 1 2 12 2 1 2 1"
 expect ratios(root_two().add(third()), 5) == "1/1 2/1 5/3 7/4 173/99"

@@ -1,5 +1,5 @@
 import confrac { DivisionByZero, Limit, Number, Ratio, Unsettled }
-import ./helpers { e, root_two, root_two_up_to }
+import ./helpers { e, hidden_two, root_two, root_two_up_to }
 
 fn pi() -> Number { Number.finite([3, 7, 15, 1, 292, 1, 1, 1, 2]) }
 
@@ -16,7 +16,7 @@ test "the limits may be as large as an Int" {
 }
 
 test "the best ratio can be certain when no term is" {
-  expect root_two().mul(root_two()).best_ratio(1000, work_limit: 50) == Ratio(2, 1)
+  expect hidden_two().best_ratio(1000, work_limit: 50) == Ratio(2, 1)
 }
 
 test "a tie at an end of the bounds doesn't count, since the value isn't there" {
@@ -26,14 +26,14 @@ test "a tie at an end of the bounds doesn't count, since the value isn't there" 
 }
 
 // No number of terms can show whether this is nearer 0 or 1.
-fn hidden_half() -> Number { root_two().mul(root_two()).div(Number.whole(4)) }
+fn hidden_half() -> Number { hidden_two().div(Number.whole(4)) }
 
 test "a tie that can't be settled fails with the bounds" {
   expect hidden_half().best_ratio(1, work_limit: 4) fails Unsettled { bounds: :between(_, _) }
 }
 
 test "the first term keeps to the work limit" {
-  two = root_two().mul(root_two())
+  two = hidden_two()
   expect two.best_ratio(1, work_limit: 0) fails Unsettled { bounds: :unbounded }
   expect two.best_ratio(1, work_limit: 2) fails Unsettled(failure)
     and failure.bounds == :between(Ratio(1, 1), Ratio(4, 1))

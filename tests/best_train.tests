@@ -1,5 +1,5 @@
 import confrac { Bounds, DivisionByZero, Gears, InvalidRequest, Number, Ratio, Stage, Unsettled }
-import ./helpers { root_two, root_two_up_to }
+import ./helpers { hidden_two, hidden_zero, root_two, root_two_up_to }
 
 const usual: Gears = :range(12, 127)
 const lathe: List<Int> = [20, 20, 25, 30, 35, 40, 45, 50, 55, 60, 65, 70, 75]
@@ -68,7 +68,7 @@ test "a term that never settles doesn't stop the answer, and a large work limit 
   expect "{train}" == "16/12 x 18/12 = 2/1" and train.error.contains(Ratio(0, 1))
 }
 
-fn hidden_tie() -> Number { root_two().mul(root_two()).mul(Number.ratio(5, 8)) }
+fn hidden_tie() -> Number { hidden_two().mul(Number.ratio(5, 8)) }
 
 test "a tie that can't be settled fails with bounds on the value" {
   expect hidden_tie().best_train(1, :range(2, 3)) fails Unsettled(failure)
@@ -92,15 +92,14 @@ test "a work limit of 0 is enough for a ratio, but not for a root" {
 }
 
 test "a train that's certain is unsettled while its error isn't" {
-  expect root_two().mul(root_two()).best_train(1, :range(20, 20), work_limit: 20) fails Unsettled {
+  expect hidden_two().best_train(1, :range(20, 20), work_limit: 20) fails Unsettled {
     bounds: :between(_, _),
   }
 }
 
 test "a divisor that's zero, or can't be told from it, gives no train" {
   expect root_two().div(Number.whole(0)).best_train(1, usual) fails DivisionByZero {}
-  hidden_zero = root_two().mul(root_two()).sub(Number.whole(2))
-  expect Number.whole(1).div(hidden_zero).best_train(1, usual) fails Unsettled {
+  expect Number.whole(1).div(hidden_zero()).best_train(1, usual) fails Unsettled {
     bounds: :unbounded,
   }
 }

@@ -1,6 +1,6 @@
 import big { Integer }
 import confrac { Bounds, InvalidPlaces, Number, Ratio, Unsettled }
-import ./helpers { root_two, root_two_up_to, steps }
+import ./helpers { hidden_two, hidden_zero, root_two, root_two_up_to, steps }
 
 fn ratio_text(top: Int, bottom: Int, places: Int) -> Text { Ratio(top, bottom).to_decimal(places) }
 
@@ -87,14 +87,13 @@ test between_text {
 }
 
 test "an unsettled request has its bounds in decimals" {
-  hidden_tie = root_two().mul(root_two()).mul(Number.ratio(5, 8))
+  hidden_tie = hidden_two().mul(Number.ratio(5, 8))
   expect hidden_tie.best_train(1, :range(2, 3)) fails Unsettled(failure)
     and failure.bounds.to_decimal(4) == "between 1.2499 and 1.2501"
 }
 
 test "no bounds are unbounded, to any places" {
-  hidden_zero = root_two().mul(root_two()).sub(Number.whole(2))
-  bounds = Number.whole(1).div(hidden_zero).expand().step().bounds
+  bounds = Number.whole(1).div(hidden_zero()).expand().step().bounds
   expect bounds.to_decimal(each(0, 1000)) == "unbounded"
 }
 

@@ -2,6 +2,11 @@ import confrac { Number, Progression, Step }
 
 pub fn root_two() -> Number { Number.repeating([1], [2]) }
 
+// No number of terms can show which side of 2 this is on.
+pub fn hidden_two(root: Number = root_two()) -> Number { root.mul(root) }
+
+pub fn hidden_zero(root: Number = root_two()) -> Number { hidden_two(root).sub(Number.whole(2)) }
+
 fn twos_up_to(position: Int, last: Int) -> confrac.Term {
   if position > last { panic("term {position} wasn't needed") }
   2

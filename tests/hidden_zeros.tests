@@ -1,6 +1,7 @@
 // Zeros that only show as their inputs are read. An endless one never does.
 import big { Integer }
 import confrac { Bounds, DivisionByZero, Number, Progression, Ratio }
+import ./helpers { hidden_zero }
 import ./support/fraction { Fraction }
 
 fn minus_itself(number: Number) -> Number { number.sub(number) }
@@ -9,7 +10,7 @@ fn finite_zero() -> Number { minus_itself(Number.finite([4, 2, 6])) }
 
 fn endless_zeros() -> List<Number> {
   root = Number.sqrt(2)
-  [minus_itself(root), root.mul(root).sub(Number.whole(2))]
+  [minus_itself(root), hidden_zero(root)]
 }
 
 fn inverse(number: Number) -> Number { Number.whole(1).div(number) }

@@ -293,7 +293,8 @@ and trains with a model that tries every one (tests/train_model.tests).
 - Once a factor is known to be zero, the product reads only the inputs of its divisors
   (core/node.tests).
 - Long running totals of ratios, and long runs of steps through one number, take under ten seconds
-  (test/long_totals.stet, test/every_total.stet, test/long_expansions.stet).
+  (test/totals_with_known_answers.stet, test/totals_against_fractions.stet,
+  test/long_expansions.stet).
 - Resuming in small steps gives what one large step does.
 - The bounds' ends, a train's ratio and a `Ratio` that you make are in lowest terms.
 - `best_ratio` comes to an end, and reads at most twice what its answer needs.

@@ -1,15 +1,17 @@
 // Checks the answers to the largest requests for a train, and how long they take.
 import confrac { Gears, Number, Unsettled }
+import /tests/support/script { Timer, check, default_time_limit }
 
-type Problem = wrong_answer | too_slow
-
-fn expect_answer(number: Number, gears: Gears, expected: Str, time_limit: Duration = 10s) {
-  start = Clock.monotonic()
+fn expect_answer(
+  number: Number,
+  gears: Gears,
+  expected: Str,
+  time_limit: Duration = default_time_limit,
+) {
+  timer = Timer.start(time_limit)
   answer = ("{number.best_train(3, gears)}") catch Unsettled(_) { "unsettled" }
-  taken = Clock.monotonic() - start
-  Console.print("{answer}, in {taken}")
-  if answer != expected { fail Problem.wrong_answer }
-  if taken > time_limit { fail Problem.too_slow }
+  timer.finish(answer)
+  check(answer == expected)
 }
 
 fn main() {

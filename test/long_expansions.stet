@@ -1,29 +1,24 @@
 // Checks long runs of steps through each kind of plain number, and how long they take.
 import big { Integer }
 import confrac { Number, Progression, Ratio, Step }
-
-type Problem = wrong_answer | too_slow
+import /tests/support/script { Problem, Timer, check }
 
 data Run { terms: List<Int>, last: Step }
 
 // Takes this many steps, each of which has to give a term.
 fn run(name: Str, number: Number, count: Int) -> Run {
-  began = Clock.monotonic()
+  timer = Timer.start()
   var terms = List<Int>(), step = number.expand().step()
   loop {
     :term(term) = step.outcome else fail Problem.wrong_answer
     terms.push(term.to_int() else fail Problem.wrong_answer)
-    if Clock.monotonic() - began > 10s { fail Problem.too_slow }
+    timer.check()
     if terms.size == count { break }
     step = step.rest.step()
   }
 
-  Console.print("{count} steps of {name}, in {Clock.monotonic() - began}")
+  timer.finish("{count} steps of {name}")
   Run { terms, last: step }
-}
-
-fn check(is_right: Bool) {
-  if not is_right { fail Problem.wrong_answer }
 }
 
 fn check_root() {

@@ -1,7 +1,7 @@
-// Checks the answers to long running totals of plain ratios, and how long they take.
+// Times two long running totals whose best ratios are known: a series for π, and ten years of daily
+// interest.
 import confrac { Number }
-
-type Problem = wrong_answer | too_slow
+import /tests/support/script { Timer, check }
 
 // Works out `next(total, at)` for each position, and asks for the last total's best ratio.
 fn expect_total(
@@ -10,18 +10,16 @@ fn expect_total(
   expected: Str,
   next: fn(Number, Int) -> Number fails confrac.DivisionByZero,
 ) {
-  began = Clock.monotonic()
+  timer = Timer.start()
   var total = start
   for at in 0..count {
     total = next(total, at)
-    if Clock.monotonic() - began > 10s { fail Problem.too_slow }
+    timer.check()
   }
 
   answer = "{total.best_ratio(127)}"
-  taken = Clock.monotonic() - began
-  Console.print("{answer} from {count} ratios, in {taken}")
-  if answer != expected { fail Problem.wrong_answer }
-  if taken > 10s { fail Problem.too_slow }
+  timer.finish("{answer} from {count} ratios")
+  check(answer == expected)
 }
 
 fn main() {

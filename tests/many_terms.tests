@@ -1,4 +1,5 @@
-// Runs that are far longer than the generated ones.
+// The answers and the counts of reads for numbers with far more terms or inputs than the generated
+// ones. Nothing is timed here, which is left to the scripts in test/.
 import confrac { Number, Ratio }
 import ./helpers { e, outcomes, root_two }
 

@@ -1,9 +1,10 @@
 // Where a number's true value lies.
 part proofs/bounds
 
-import ./core/closest { Limits, best_for_same_value, best_is_reduced, closest, closest_between }
+import ./core/closest { best_for_same_value, best_is_reduced, closest, closest_between }
 import ./core/convergents { Convergents }
 import ./core/decimals { InvalidPlaces, check_places, decimal_text, decimal_value, is_decimal }
+import ./core/limits { Limits }
 import ./core/pair { Pair, order_is_transitive }
 import ./core/point { Point }
 import ./core/range { Range }

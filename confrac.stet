@@ -6,18 +6,19 @@
 pub module
 
 import ./bounds
-import ./core/closest { Limits }
 import ./core/decimals
 import ./core/form { Operator }
 import ./core/gears
-import ./core/limits { are_ratio_limits, check_ratio_limits, check_work_limit, is_work_limit }
+import ./core/limits {
+  Limits, are_ratio_limits, check_ratio_limits, check_work_limit, default_work_limit, is_work_limit,
+}
 import ./core/node { Node }
 import ./core/pair { Pair }
 import ./core/pattern { Pattern, are_positive_after_first, is_valid_cycle, term_of }
 import ./core/search { Search }
 import ./core/source { Rule, Source, root_is_enclosed }
 import ./core/surd { Surd }
-import ./expansion { default_work_limit }
+import ./expansion
 import ./ratio
 import ./reader { Look, Reader }
 import ./train { leave_train_open }
@@ -30,7 +31,6 @@ pub type InvalidLimit = limits.InvalidLimit
 pub type InvalidPlaces = decimals.InvalidPlaces
 pub type InvalidRequest = gears.InvalidRequest
 pub type InvalidTerms = pattern.InvalidTerms
-pub type Limit = closest.Limit
 pub type Outcome = expansion.Outcome
 pub type Progression = pattern.Progression
 pub type Ratio = ratio.Ratio

@@ -2,16 +2,13 @@
 import big { Integer }
 import ./bounds { Bounds, same_tail }
 import ./core/convergents { Convergents, term_improves }
-import ./core/limits { InvalidLimit, check_work_limit, is_work_limit }
+import ./core/limits { InvalidLimit, check_work_limit, default_work_limit, is_work_limit }
 import ./core/node { Node }
 import ./core/pair { Pair, neighbor_is_reduced }
 import ./core/point { Point }
 import ./core/range { Range }
 import ./core/source { Source }
 import ./ratio { DivisionByZero, Ratio }
-
-// How many input terms a step may read, unless its caller says otherwise.
-pub const default_work_limit = 1_000
 
 // `finished` means that all the terms have been given. `unsettled` means that the work limit was
 // reached before the next one was certain.

@@ -3,40 +3,10 @@ part proofs/closest
 
 import big { Integer }
 import ./convergents { Convergents }
+import ./limits { Limit, Limits, beats }
 import ./pair { Pair, neighbor_is_reduced, order_is_transitive }
 import ./point { Point, scale_and_add }
 import ./range { Range }
-
-pub type Limit = Int where it >= 1
-
-// The limit on the top ignores its sign.
-pub data Limits { top: Limit?, bottom: Limit }
-
-pub spec fn Limits.are(self, max_denominator: Int, max_numerator: Int?) -> Bool {
-  @bottom == max_denominator and @top == max_numerator
-}
-
-pub spec fn Limits.allow(self, ratio: Pair) -> Bool {
-  1 <= ratio.bottom <= @bottom and if @top is some(limit) { ratio.top.abs() <= limit } else { true }
-}
-
-// A tie goes to the smaller bottom, and then to the one nearer zero.
-spec fn beats(a: Pair, b: Pair, value: Pair) -> Bool {
-  is_simpler = a.bottom < b.bottom or (a.bottom == b.bottom and a.top.abs() < b.top.abs())
-  a.is_closer(b, value) or (is_simpler and not b.is_closer(a, value))
-}
-
-// The ratio is within the limits, and no other that is would be better for this value.
-pub spec fn Limits.have_best(self, ratio: Pair, value: Pair) -> Bool {
-  @allow(ratio) and every other: Pair {
-    if @allow(other) { not beats(other, ratio, value) }
-  }
-}
-
-// The best ratio for one value isn't the best for the other.
-pub spec fn Limits.tell_apart(self, a: Pair, b: Pair) -> Bool {
-  any ratio: Pair { @have_best(ratio, a) and not @have_best(ratio, b) }
-}
 
 pub fn closest(value: Point, limits: Limits) -> Point {
   proved require value.value().bottom > 0
@@ -114,7 +84,7 @@ fn closest_to_size(size: Point, limits: Limits) -> Point {
   loop {
     invariant tail is :exactly(_) and tail.holds(rest) and rest.top >= 0
     invariant given.value_with(rest) == size.value() and given.can_lead_to(rest)
-    invariant limits.fit(given.latest.value()) and limits.fit(given.previous.value())
+    invariant fits(limits, given.latest.value()) and fits(limits, given.previous.value())
 
     term = tail.take_term() else break
     prove rest.has_floor(term.value()) and term.value() >= 0
@@ -123,14 +93,14 @@ fn closest_to_size(size: Point, limits: Limits) -> Point {
       other = scale_and_add(largest, given.latest, given.previous)
       spec (fitting, too_large) =
         (Whole { value: largest.value() }, Whole { value: largest.value() + 1 })
-      prove limits.fit(with_term(given, fitting.value))
-        and not limits.fit(with_term(given, too_large.value))
+      prove fits(limits, with_term(given, fitting.value))
+        and not fits(limits, with_term(given, too_large.value))
       proof last_term_decides(limits, given, rest, term.value(), largest.value(), other.value())
       return if is_closer(other, given.latest, size) { other } else { given.latest }
     }
 
     spec next = Whole { value: term.value() }
-    prove limits.fit(with_term(given, next.value))
+    prove fits(limits, with_term(given, next.value))
     given.push(term)
     spec rest = rest.after(term.value())
   }
@@ -142,11 +112,11 @@ fn closest_to_size(size: Point, limits: Limits) -> Point {
 
 // Returns the largest next term whose ratio is within the limits, or none if any would do.
 fn largest_term(given: Convergents, limits: Limits) -> Integer? {
-  proved require limits.fit(given.latest.value()) and limits.fit(given.previous.value())
+  proved require fits(limits, given.latest.value()) and fits(limits, given.previous.value())
   claim if result is some(largest) { largest.value() >= 0 }
   claim every term: Whole {
     if term.value >= 0 {
-      limits.fit(with_term(given, term.value))
+      fits(limits, with_term(given, term.value))
         == if result is some(largest) { term.value <= largest.value() } else { true }
     }
   }

@@ -1,9 +1,10 @@
 // A train as the search sees it, and how two of them compare.
 part proofs/pairing
 
-import ./closest { Limits, closest, is_closer }
+import ./closest { closest, is_closer }
 import ./gears { Gears }
 import ./group { Group, max_product }
+import ./limits { Limits }
 import ./pair { Pair }
 import ./point { Point }
 

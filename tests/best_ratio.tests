@@ -1,4 +1,4 @@
-import confrac { DivisionByZero, Limit, Number, Ratio, Unsettled }
+import confrac { DivisionByZero, Number, Ratio, Unsettled }
 import ./helpers { e, hidden_two, root_two, root_two_up_to }
 
 fn pi() -> Number { Number.finite([3, 7, 15, 1, 292, 1, 1, 1, 2]) }
@@ -93,7 +93,7 @@ test "every small case agrees with a search" {
   }
 }
 
-type Teeth = Limit where it <= 60
+type Teeth = Int where 1 <= it <= 60
 
 test "a sum's best ratio agrees with a search" (top: i8, denominator: Teeth, numerator: Teeth) {
   number = root_two().add(Number.ratio(top, 20))
@@ -106,7 +106,7 @@ test "a sum's best ratio agrees with a search" (top: i8, denominator: Teeth, num
 
 type Sixtieths = Int where -150 <= it <= 150
 type Width = Int where 1 <= it <= 60
-type FewTeeth = Limit where it <= 5
+type FewTeeth = Int where 1 <= it <= 5
 
 // With so few teeth, many ties fall on a whole number of sixtieths.
 test "it's only unsettled if the bounds allow two answers" (

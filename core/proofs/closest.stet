@@ -4,11 +4,11 @@ part of closest
 // A whole number of any size.
 spec data Whole { value: Int }
 
-// Neither part is negative or over its limit. Unlike `allow`, this takes in infinity.
-spec fn Limits.fit(self, point: Pair) -> Bool {
-  0 <= point.bottom <= @bottom
+// Neither part is negative or over its limit. Unlike `Limits.allow`, this takes in infinity.
+spec fn fits(limits: Limits, point: Pair) -> Bool {
+  0 <= point.bottom <= limits.bottom
     and point.top >= 0
-    and if @top is some(limit) { point.top <= limit } else { true }
+    and if limits.top is some(limit) { point.top <= limit } else { true }
 }
 
 spec fn with_term(given: Convergents, term: Int) -> Pair {
@@ -80,8 +80,8 @@ proof fn beyond_neighbor(near: Pair, far: Pair, weights: Pair, parts: Pair) {
 proof fn neighbors_decide(limits: Limits, a: Pair, b: Pair, weights: Pair, other: Pair) {
   spec value = weights.blend(a, b)
 
-  require limits.fit(a), limits.fit(b), a.gap_to(b).abs() == 1
-  require not limits.fit(Pair { top: a.top + b.top, bottom: a.bottom + b.bottom })
+  require fits(limits, a), fits(limits, b), a.gap_to(b).abs() == 1
+  require not fits(limits, Pair { top: a.top + b.top, bottom: a.bottom + b.bottom })
   require weights.top > 0, weights.bottom > 0, value.bottom > 0, limits.allow(other)
 
   claim (a.bottom > 0 and not beats(other, a, value))
@@ -117,8 +117,8 @@ proof fn last_term_decides(
   spec best = if other.is_closer(latest, value) { other } else { latest }
 
   require given.can_lead_to(tail), tail.has_floor(term), 0 <= largest < term, value.bottom > 0
-  require other == with_term(given, largest), limits.fit(given.previous.value())
-  require limits.fit(latest), limits.fit(other), not limits.fit(with_term(given, largest + 1))
+  require other == with_term(given, largest), fits(limits, given.previous.value())
+  require fits(limits, latest), fits(limits, other), not fits(limits, with_term(given, largest + 1))
 
   claim limits.have_best(best, value)
 

@@ -210,8 +210,8 @@ pub fn Expansion.step(self, work_limit: Int = default_work_limit) -> Step
     }
   }
 
-  var rest = copy self
-  outcome = rest.advance(check_work_limit(work_limit))
+  step = @step_within(check_work_limit(work_limit))
+  spec (outcome, rest) = (step.outcome, step.rest)
   proof if rest.ratio().bottom > 0 {
     neighbor_is_reduced(rest.ratio(), rest.given.previous.value())
   }
@@ -226,8 +226,6 @@ pub fn Expansion.step(self, work_limit: Int = default_work_limit) -> Step
     }
   }
 
-  bounds = rest.bounds()
-
   // The tail after a term is positive, so both its ends give finite values.
   prove if outcome is :term(_)
       and rest.ratio().bottom > 0
@@ -235,6 +233,14 @@ pub fn Expansion.step(self, work_limit: Int = default_work_limit) -> Step
     not rest.lacks_limit()
   }
 
+  step
+}
+
+// The same as `step`, for a work limit that has already been checked.
+internal fn Expansion.step_within(self, work_limit: Size) -> Step fails DivisionByZero {
+  var rest = copy self
+  outcome = rest.advance(work_limit)
+  bounds = rest.bounds()
   if bounds is :exactly(value) { rest.exact = value }
   Step { outcome, ratio: Ratio.with_tail(rest.given, Point.infinity()), bounds, rest }
 }

@@ -1,6 +1,5 @@
 // Narrows a number's bounds, for a caller who stops as soon as they settle its question.
 import ./bounds { Bounds }
-import ./core/limits { InvalidLimit }
 import ./core/pair { Pair }
 import ./expansion { Expansion, Step }
 import ./ratio { DivisionByZero }
@@ -28,17 +27,16 @@ pub fn Reader.new(take start: Expansion, work_limit: Size) -> Reader {
 
 // Takes a step, but cuts it short so that the caller can look at the bounds. A term that never
 // settles would use the whole work limit.
-pub fn Reader.look(edit self) -> Look fails InvalidLimit | DivisionByZero {
+pub fn Reader.look(edit self) -> Look fails DivisionByZero {
   spec start = (old self).terms_read()
-  claim never (fails InvalidLimit(_))
-  claim @work_limit == old @work_limit and Expansion.step.calls.size == 1
+  claim @work_limit == old @work_limit and Expansion.step_within.calls.size == 1
   claim if succeeds {
     start <= @terms_read() <= start + old @work_left and result.bounds.are_in_order()
   }
 
   // Each term gets the whole work limit, and gets it once.
   claim if succeeds {
-    if last Expansion.step returned Step { outcome: :unsettled, .. } {
+    if last Expansion.step_within returned Step { outcome: :unsettled, .. } {
       @work_left == old @work_left - (@terms_read() - start) and result.is_last == (@work_left == 0)
     } else {
       @work_left == @work_limit and not result.is_last
@@ -69,7 +67,7 @@ pub fn Reader.look(edit self) -> Look fails InvalidLimit | DivisionByZero {
 
   // Looking at the bounds costs more than a read, so it's only done as the reads double.
   work = min(@rest.terms_read + 1, @work_left)
-  Step { outcome, bounds, rest, .. } = @rest.step(work)
+  Step { outcome, bounds, rest, .. } = @rest.step_within(work)
   @rest = rest
   @work_left = if outcome is :unsettled { @work_left - work } else { @work_limit }
   Look { bounds, is_last: outcome is :unsettled and @work_left == 0 }

@@ -1,11 +1,10 @@
 // Working out a number's terms, one step at a time.
 import big { Integer }
-import ./bounds { Bounds, same_tail }
+import ./bounds { Bounds }
 import ./core/convergents { Convergents, term_improves }
 import ./core/limits { InvalidLimit, check_work_limit, default_work_limit, is_work_limit }
 import ./core/node { Node }
 import ./core/pair { Pair, neighbor_is_reduced }
-import ./core/point { Point }
 import ./core/range { Range }
 import ./core/source { Source }
 import ./ratio { DivisionByZero, Ratio }
@@ -19,8 +18,8 @@ pub type Outcome = term(Integer) | finished | unsettled
 pub data Step { outcome: Outcome, ratio: Ratio?, bounds: Bounds, rest: Expansion }
 
 // A number, and how far its terms have been worked out. It's a plain value, so an earlier one can
-// be kept and resumed again. `terms_read` counts the terms of all its inputs. `exact` keeps the
-// number's value once a step has found it, since a long one is slow to work out again.
+// be kept and resumed again. `terms_read` counts the terms of all its inputs. `exact` is a cache,
+// which only `find_bounds` uses.
 pub type Expansion {
   tail: Node,
   given: Convergents,
@@ -30,8 +29,10 @@ pub type Expansion {
   claim if @exact is some(value) { comes_to(@given, @tail.range, value) }
 
 // The tail is known exactly, and makes this value after the given terms.
-spec fn comes_to(given: Convergents, tail: Range, value: Ratio) -> Bool {
-  tail is :exactly(point) and Bounds.exactly(value).holds(given.value_with(point.value()))
+spec fn comes_to(given: Convergents, range: Range, value: Ratio) -> Bool {
+  range is :exactly(_) and every tail: Pair {
+    if range.holds(tail) { Bounds.exactly(value).holds(given.value_with(tail)) }
+  }
 }
 
 // Inputs that agree with the first `depth` terms of each source can give this value, and leave this
@@ -240,12 +241,14 @@ pub fn Expansion.step(self, work_limit: Int = default_work_limit) -> Step
 internal fn Expansion.step_within(self, work_limit: Size) -> Step fails DivisionByZero {
   var rest = copy self
   outcome = rest.advance(work_limit)
-  bounds = rest.bounds()
-  if bounds is :exactly(value) { rest.exact = value }
-  Step { outcome, ratio: Ratio.with_tail(rest.given, Point.infinity()), bounds, rest }
+  bounds = rest.find_bounds()
+  Step { outcome, ratio: Ratio.of_terms(rest.given), bounds, rest }
 }
 
-fn Expansion.bounds(self) -> Bounds {
+// Exact bounds never change, so they're kept. Working them out again would take a gcd of the whole
+// tail at every step through a long fraction.
+fn Expansion.find_bounds(edit self) -> Bounds {
+  claim identical(self, Expansion { ..old self, exact: @exact })
   claim result.are_in_order()
   claim (result is :unbounded) == @lacks_limit()
   claim if result is :exactly(value) { comes_to(@given, @tail.range, value) }
@@ -254,14 +257,10 @@ fn Expansion.bounds(self) -> Bounds {
     if @may_be(value, tail, depth) { result.holds(value) }
   }
 
-  exact = @exact else return Bounds.of(@given, @tail.range)
-  prove every tail: Pair {
-    if @tail.range.holds(tail) { Bounds.exactly(exact).holds(@given.value_with(tail)) }
-  } by {
-    same_tail(@given, @tail.range.low(), tail, exact.value())
-  }
-
-  :exactly(exact)
+  if @exact is some(value) { return :exactly(value) }
+  bounds = Bounds.of(@given, @tail.range)
+  if bounds is :exactly(value) { @exact = value }
+  bounds
 }
 
 fn Expansion.advance(edit self, work_limit: Size) -> Outcome fails DivisionByZero {
@@ -341,10 +340,6 @@ fn Expansion.take_term(edit self) -> Integer? {
 
   term = try @tail.take_term()
   @given.push(term)
-  proof if @exact is some(exact) {
-    same_tail(@given, (old @tail).range.low().after(term.value()), @tail.range.low(), exact.value())
-  }
-
   term
 }
 

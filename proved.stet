@@ -106,7 +106,7 @@ pub fn finish(number: Number, work_limit: Size) -> Step fails InvalidLimit | Div
     node.Operation.count_inputs,
     point.divide_exactly,
     source.Source.read,
-    ratio.Ratio.with_tail,
+    ratio.Ratio.from_reduced,
     surd.Surd.over_divisor,
   ]
   claim every value: Pair {

@@ -102,6 +102,15 @@ internal fn Ratio.reduce(point: Point) -> Ratio? {
   ratio
 }
 
+// Returns the value of the given terms, or none if there are none. That's always in lowest terms
+// already, so a step needs no gcd however long its ratio is.
+internal fn Ratio.of_terms(given: Convergents) -> Ratio? {
+  claim (result is none) == (given.latest.value().bottom == 0)
+  claim if result is some(ratio) { ratio.value() == given.latest.value() }
+
+  Ratio.from_reduced(given.latest)
+}
+
 // Returns the value of the given terms and then this tail, or none if it's infinite. Terms bring in
 // no common factor, so it's enough to reduce the tail, which may be far shorter than the result.
 internal fn Ratio.with_tail(given: Convergents, tail: Point) -> Ratio? {
@@ -111,9 +120,14 @@ internal fn Ratio.with_tail(given: Convergents, tail: Point) -> Ratio? {
   claim if result is some(ratio) and tail.value().top == 1 { ratio.value() == value }
 
   common = tail.top.magnitude.gcd(tail.bottom.magnitude).to_integer()
-  Point { top, bottom } = given.with_tail(tail.without_factor(common))
-  prove common.value() > 0
-    and value == Pair { top: top.value(), bottom: bottom.value() }.times(common.value())
+  reduced = given.with_tail(tail.without_factor(common))
+  prove common.value() > 0 and value == reduced.value().times(common.value())
+  Ratio.from_reduced(reduced)
+}
+
+// The point has to be in lowest terms. Returns none if it's infinite.
+fn Ratio.from_reduced(take point: Point) -> Ratio? {
+  Point { top, bottom } = take point
   if bottom.is_zero() { return none }
   if bottom.sign() < 0 { panic("a tail is positive once a term has been given") }
   Ratio { numerator: top, denominator: bottom }

@@ -271,6 +271,12 @@ pub fn Node.take_term(edit self) -> Integer? {
     @range is :exactly(_) and @range.holds(point.value().after(term.value()))
   }
 
+  claim if result is some(term) {
+    every tail: Pair {
+      if @range.holds(tail) { (old @range).holds(tail.before(term.value())) }
+    }
+  }
+
   claim if result is none and not @range.is_final() { @is_in_doubt() }
   claim every value: Pair, depth: Int {
     if (old self).may_be(value, depth) and result is some(term) {

@@ -140,7 +140,7 @@ pub fn Range.certain_term(self) -> Integer? {
 pub fn Range.take_term(edit self) -> Integer? {
   claim if result is none { self == old self }
   claim if result is none and self is :between(_, _) and @is_valid() { @spans_whole_number() }
-  claim if result is some(term) and old self is :between(_, _) and (old self).is_valid() {
+  claim if result is some(term) and (old self).is_valid() {
     every tail: Pair {
       if @holds(tail) { (old self).holds(tail.before(term.value())) }
     }

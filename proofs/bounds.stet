@@ -21,7 +21,7 @@ proof fn gaps_are_kept(given: Convergents, a: Pair, b: Pair) {
     == if given.reverse_order { b.gap_to(a) } else { a.gap_to(b) }
 }
 
-internal proof fn same_tail(given: Convergents, point: Pair, value: Pair, exact: Pair) {
+proof fn same_tail(given: Convergents, point: Pair, value: Pair, exact: Pair) {
   require point.is_upright(), value.is_upright(), point.gap_to(value) == 0
   require is_end(given.value_with(point), exact)
   claim given.value_with(value).bottom > 0 and exact.gap_to(given.value_with(value)) == 0

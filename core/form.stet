@@ -1,5 +1,5 @@
 // The state of Gosper's method for one operation.
-import big { Integer, Nat }
+import big { Integer }
 import ./pair { Pair }
 import ./point { Point, blend, scale_and_add }
 
@@ -23,18 +23,6 @@ pub spec fn Operator.apply(self, x: Pair, y: Pair) -> Pair {
     :sub => Pair { top: x.top * y.bottom - y.top * x.bottom, bottom: x.bottom * y.bottom }
     :mul => Pair { top: x.top * y.top, bottom: x.bottom * y.bottom }
     :div => Pair { top: x.top * y.bottom, bottom: x.bottom * y.top }
-  }
-}
-
-// Returns a common factor of `value`, which is the schoolbook result for x and y. It's the greatest
-// if they're in lowest terms. Searching `value` itself would be slow for a long running total,
-// whereas each gcd here is quick as long as one operand is short.
-pub fn Operator.common_factor(self, x: Point, y: Point, value: Point) -> Nat {
-  (a, b, c, d) = (x.top.magnitude, x.bottom.magnitude, y.top.magnitude, y.bottom.magnitude)
-  match self {
-    :add | :sub => value.top.magnitude.gcd(b.gcd(d).pow(2))
-    :mul => a.gcd(d).mul(c.gcd(b))
-    :div => a.gcd(c).mul(b.gcd(d))
   }
 }
 

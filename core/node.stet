@@ -3,6 +3,7 @@ part choice, proofs/node, proofs/doubt
 
 import big { Integer }
 import ./corners { Corners, can_meet, same_operands }
+import ./exact { exact_result }
 import ./form { Form, Operator }
 import ./pair { Pair }
 import ./point { Point }
@@ -198,7 +199,6 @@ pub fn Node.combine(take left: Node, operator: Operator, take right: Node) -> No
     }
   }
 
-  // An operation would take in an exact operand term by term, and a running total has thousands.
   if left.range is :exactly(x) and right.range is :exactly(y) {
     return Node { range: exact_result(x, operator, y), feed: :nothing }
   }
@@ -221,28 +221,6 @@ pub fn Node.combine(take left: Node, operator: Operator, take right: Node) -> No
   }
 
   node
-}
-
-fn exact_result(x: Point, operator: Operator, y: Point) -> Range {
-  claim result is :undefined or (result is :exactly(_) and result.is_valid())
-  claim every a: Pair, b: Pair {
-    if Range.exactly(x).holds(a) and Range.exactly(y).holds(b) {
-      result.describes(operator.apply(a, b))
-    }
-  }
-
-  corners = Corners.of(Form.of(operator), :exactly(x), :exactly(y)) else panic("both are known")
-  range = corners.range()
-  :exactly(value) = range else return range
-  factor = operator.common_factor(x, y, value).to_integer()
-  reduced = value.without_factor(factor)
-  prove every same: Pair {
-    if range.holds(same) { Range.exactly(reduced).holds(same) }
-  } by {
-    prove value.value().gap_to(same) == factor.value() * reduced.value().gap_to(same)
-  }
-
-  :exactly(reduced)
 }
 
 pub fn Node.has_endless_input(self) -> Bool {

@@ -5,6 +5,8 @@
 
 pub module
 
+part meaning
+
 import ./bounds
 import ./core/decimals
 import ./core/form { Operator }
@@ -55,68 +57,6 @@ pub Unsettled is Shown {
 
 // A real number, held exactly.
 pub type Number { node: Node }
-
-// Inputs that agree with the first `depth` terms of each of this number's can give it this value.
-internal spec fn Number.may_be(self, value: Pair, depth: Int) -> Bool { @node.may_be(value, depth) }
-
-// It's made only of fractions and finite lists.
-internal spec fn Number.is_finite(self) -> Bool { @node.is_finite() }
-
-// Inputs that agree with the first `depth` terms of each of this number's can make a divisor zero.
-internal spec fn Number.may_divide_by_zero(self, depth: Int) -> Bool {
-  @node.may_divide_by_zero(depth)
-}
-
-spec fn Number.is_result_of(self, left: Number, operator: Operator, right: Number) -> Bool {
-  keeps_values = every x: Pair, y: Pair, depth: Size {
-    if left.may_be(x, depth) and right.may_be(y, depth) {
-      value = operator.apply(x, y)
-      if value.bottom == 0 { @may_divide_by_zero(depth) } else { @may_be(value.upright(), depth) }
-    }
-  }
-
-  keeps_zero_divisors = every depth: Size {
-    if left.may_divide_by_zero(depth) or right.may_divide_by_zero(depth) {
-      @may_divide_by_zero(depth)
-    }
-  }
-
-  keeps_values
-    and keeps_zero_divisors
-    and (@is_finite() or not (left.is_finite() and right.is_finite()))
-}
-
-// The number has this value, however many terms are read.
-internal spec fn Number.is_exactly(self, value: Pair) -> Bool {
-  value.bottom > 0 and every depth: Size { @may_be(value, depth) }
-}
-
-// Every value that begins with the pattern's terms is one that the number may be, to that depth.
-spec fn Number.has_pattern(self, start: [Int], cycle: [Progression]) -> Bool {
-  every value: Pair, depth: Size {
-    if every at in 0..=depth { value.has_term(at, term_of(start, cycle, at)) } {
-      @may_be(value, depth)
-    }
-  }
-}
-
-// Either the number is exactly the root, or it may be any value that's near enough to the root.
-spec fn Number.is_root_of(self, square: Pair) -> Bool {
-  (any root: Pair {
-    root.is_nonnegative() and root.squared().gap_to(square) == 0 and @is_exactly(root)
-  })
-    or every depth: Size {
-      any low: Pair, high: Pair {
-        square.has_root_between(low, high) and @may_be_any_between(low, high, depth)
-      }
-    }
-}
-
-spec fn Number.may_be_any_between(self, low: Pair, high: Pair, depth: Int) -> Bool {
-  every value: Pair {
-    if value.is_between(low, high) { @may_be(value, depth) }
-  }
-}
 
 pub fn Number.whole(value: Int) -> Number {
   claim result.is_finite() and result.is_exactly(Pair { top: value, bottom: 1 })
@@ -270,31 +210,6 @@ pub fn Number.expand(self) -> Expansion {
   Expansion.new(@node)
 }
 
-spec fn Number.is_within(self, bounds: Bounds, depth: Int) -> Bool {
-  every value: Pair {
-    if @may_be(value, depth) { bounds.holds(value) }
-  }
-}
-
-// The reader has lost none of the number's values, nor a division by zero.
-spec fn Number.is_read_by(self, reader: Reader) -> Bool {
-  keeps_values = every value: Pair, depth: Size {
-    if @may_be(value, depth) and depth >= reader.terms_read() { reader.may_be(value, depth) }
-  }
-
-  keeps_values and every depth: Size {
-    if @may_divide_by_zero(depth) and depth >= reader.terms_read() {
-      reader.may_divide_by_zero(depth)
-    }
-  }
-}
-
-spec fn Number.has_best(self, ratio: Pair, limits: Limits, depth: Int) -> Bool {
-  every value: Pair {
-    if @may_be(value, depth) { limits.have_best(ratio, value) }
-  }
-}
-
 // Returns the ratio that's closest to this number, of all those within the limits. That isn't
 // always one that a step gives. A tie goes to the smaller denominator, and then to the one nearer
 // zero. `max_numerator` ignores the sign, and `work_limit` is for each term, as in a step.
@@ -354,12 +269,6 @@ pub fn Number.best_ratio(
     }
 
     if look.is_last { fail Unsettled { bounds: look.bounds } }
-  }
-}
-
-spec fn Number.has_train(self, best: Train, gears: Gears, stages: Int, depth: Int) -> Bool {
-  every value: Pair {
-    if @may_be(value, depth) { best.is_right_for(value, gears, stages) }
   }
 }
 

@@ -223,32 +223,14 @@ pub fn Number.best_ratio(
   claim (fails InvalidLimit(_)) == not are_valid
   claim before Source.read(_) { are_valid }
   claim if succeeds {
-    any within: Limits, depth: Size {
-      within.are(max_denominator, max_numerator)
-        and within.allow(result.value())
-        and @has_best(result.value(), within, depth)
-    }
+    @has_best_ratio(result, max_denominator, max_numerator) and @has_no_zero_divisor()
   }
 
   claim if fails Unsettled(failure) {
-    any within: Limits {
-      within.are(max_denominator, max_numerator) and failure.bounds.leave_open(within)
-    }
+    @is_within(failure.bounds) and leave_ratio_open(failure.bounds, max_denominator, max_numerator)
   }
 
-  claim if fails Unsettled(failure) {
-    any depth: Size { @is_within(failure.bounds, depth) }
-  }
-
-  claim if fails DivisionByZero(_) {
-    any depth: Size {
-      every value: Pair { not @may_be(value, depth) }
-    }
-  }
-
-  claim if succeeds {
-    any depth: Size { not @may_divide_by_zero(depth) }
-  }
+  claim if fails DivisionByZero(_) { @has_no_value() }
 
   // Every term gets the work limit, and it only gives up after one has used all of that.
   claim before Reader.new(_, limit) { limit == work_limit and Reader.new never called }
@@ -256,20 +238,7 @@ pub fn Number.best_ratio(
   claim if fails Unsettled(_) { last Reader.look returned Look { is_last: true, .. } }
 
   allowed = check_ratio_limits(max_denominator, max_numerator)
-  var reader = Reader.new(@expand(), check_work_limit(work_limit))
-  loop {
-    invariant @is_read_by(reader)
-
-    look = reader.look()
-    prove @is_within(look.bounds, reader.terms_read())
-    if look.bounds.best_ratio(allowed) is some(best) {
-      prove @has_best(best.value(), allowed, reader.terms_read())
-      prove not @may_divide_by_zero(reader.terms_read())
-      return best
-    }
-
-    if look.is_last { fail Unsettled { bounds: look.bounds } }
-  }
+  @read_until(check_work_limit(work_limit), bounds => bounds.best_ratio(allowed))
 }
 
 // Returns the train whose ratio is closest to this number, of all those that have this many stages
@@ -285,25 +254,16 @@ pub fn Number.best_train(
   claim (fails InvalidLimit(_)) == (gears.are_valid_for(stages) and not is_work_limit(work_limit))
   claim before Source.read(_) { gears.are_valid_for(stages) and is_work_limit(work_limit) }
   claim if succeeds {
-    result.is_built_from(gears, stages)
-      and result.error.are_tight(@is_finite())
-      and any depth: Size { @has_train(result, gears, stages, depth) }
+    @has_best_train(result, gears, stages) and @has_no_zero_divisor()
   }
 
   claim if fails Unsettled(failure) {
-    (not failure.bounds.are_tight(@is_finite()) or leave_train_open(failure.bounds, gears, stages))
-      and any depth: Size { @is_within(failure.bounds, depth) }
+    @is_within(failure.bounds)
+      and (not failure.bounds.are_tight(@is_finite())
+        or leave_train_open(failure.bounds, gears, stages))
   }
 
-  claim if fails DivisionByZero(_) {
-    any depth: Size {
-      every value: Pair { not @may_be(value, depth) }
-    }
-  }
-
-  claim if succeeds {
-    any depth: Size { not @may_divide_by_zero(depth) }
-  }
+  claim if fails DivisionByZero(_) { @has_no_value() }
 
   // Every term gets the work limit, and it only gives up after one has used all of that.
   claim before Reader.new(_, limit) { limit == work_limit and Reader.new never called }
@@ -313,18 +273,24 @@ pub fn Number.best_train(
   gears.check(stages)
   checked_limit = check_work_limit(work_limit)
   must_be_exact = not @node.has_endless_input()
-  var search = Search.new(gears, stages), reader = Reader.new(@expand(), checked_limit)
+  var search = Search.new(gears, stages)
+  @read_until(checked_limit, bounds => Train.best(edit search, bounds, must_be_exact))
+}
+
+// Narrows the bounds until `settle` finds its answer in them, or a term uses up the work limit.
+inline fn Number.read_until<Answer: Owned>(
+  self,
+  work_limit: Size,
+  settle: fn(Bounds) -> Answer?,
+) -> Answer fails DivisionByZero | Unsettled {
+  var reader = Reader.new(@expand(), work_limit)
   loop {
     invariant @is_read_by(reader)
 
     look = reader.look()
-    prove @is_within(look.bounds, reader.terms_read())
-    if Train.best(edit search, look.bounds, must_be_exact) is some(best) {
-      prove @has_train(best, gears, stages, reader.terms_read())
-      prove not @may_divide_by_zero(reader.terms_read())
-      return best
-    }
-
+    prove @stays_within(look.bounds, reader.terms_read())
+    prove look.bounds is :unbounded or not @may_divide_by_zero(reader.terms_read())
+    if settle(look.bounds) is some(answer) { return answer }
     if look.is_last { fail Unsettled { bounds: look.bounds } }
   }
 }

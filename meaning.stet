@@ -63,10 +63,27 @@ spec fn Number.may_be_any_between(self, low: Pair, high: Pair, depth: Int) -> Bo
   }
 }
 
-spec fn Number.is_within(self, bounds: Bounds, depth: Int) -> Bool {
+spec fn Number.stays_within(self, bounds: Bounds, depth: Int) -> Bool {
   every value: Pair {
     if @may_be(value, depth) { bounds.holds(value) }
   }
+}
+
+// Once enough terms are known, every value that they allow is within the bounds.
+spec fn Number.is_within(self, bounds: Bounds) -> Bool {
+  any depth: Size { @stays_within(bounds, depth) }
+}
+
+// Enough terms rule out every value, as only a division by zero does.
+spec fn Number.has_no_value(self) -> Bool {
+  any depth: Size {
+    every value: Pair { not @may_be(value, depth) }
+  }
+}
+
+// Enough terms show that none of its divisors is zero.
+spec fn Number.has_no_zero_divisor(self) -> Bool {
+  any depth: Size { not @may_divide_by_zero(depth) }
 }
 
 // The reader has lost none of the number's values, nor a division by zero.
@@ -88,8 +105,36 @@ spec fn Number.has_best(self, ratio: Pair, limits: Limits, depth: Int) -> Bool {
   }
 }
 
+// The ratio is within the limits, and no other that is would be closer or win a tie.
+spec fn Number.has_best_ratio(
+  self,
+  best: Ratio,
+  max_denominator: Int,
+  max_numerator: Int?,
+) -> Bool {
+  any within: Limits, depth: Size {
+    within.are(max_denominator, max_numerator)
+      and within.allow(best.value())
+      and @has_best(best.value(), within, depth)
+  }
+}
+
+// There are no bounds, or two values within them have different best ratios.
+spec fn leave_ratio_open(bounds: Bounds, max_denominator: Int, max_numerator: Int?) -> Bool {
+  any within: Limits {
+    within.are(max_denominator, max_numerator) and bounds.leave_open(within)
+  }
+}
+
 spec fn Number.has_train(self, best: Train, gears: Gears, stages: Int, depth: Int) -> Bool {
   every value: Pair {
     if @may_be(value, depth) { best.is_right_for(value, gears, stages) }
   }
+}
+
+// The train can be built, no other is closer or wins a tie, and its error is true and tight.
+spec fn Number.has_best_train(self, best: Train, gears: Gears, stages: Int) -> Bool {
+  best.is_built_from(gears, stages)
+    and best.error.are_tight(@is_finite())
+    and any depth: Size { @has_train(best, gears, stages, depth) }
 }

@@ -1,11 +1,16 @@
 // Exact arithmetic on continued fractions, by Gosper's method.
 //
-// Make some Numbers and combine them. Then call `expand`, to work out the result's terms, ratios
-// and bounds a step at a time.
+// To make a Number:    whole, ratio, from_ratio, finite, repeating, patterned, from_rule, sqrt and
+//                      sqrt_of_ratio
+// To combine two:      add, sub, mul and div
+// To get an answer:    best_ratio and best_train, or expand to go a term at a time
+//
+// Each call's claims say what it promises, in words that meaning.stet defines. The calls on what
+// they return are in expansion.stet, ratio.stet and bounds.stet.
 
 pub module
 
-part meaning
+part internals, meaning
 
 import ./bounds
 import ./core/decimals
@@ -58,6 +63,7 @@ pub Unsettled is Shown {
 // A real number, held exactly.
 pub type Number { node: Node }
 
+// A whole number or a ratio is known exactly from the start, so it costs none of a work limit.
 pub fn Number.whole(value: Int) -> Number {
   claim result.is_finite() and result.is_exactly(Pair { top: value, bottom: 1 })
 
@@ -110,12 +116,6 @@ pub fn Number.patterned(start: [Int], cycle: [Progression]) -> Number fails Inva
   Number.from_source(Source.of_pattern(Pattern.endless(start, cycle)))
 }
 
-fn Number.from_source(take source: Source) -> Number {
-  proved require source.has_more()
-
-  Number { node: Node.reading(source) }
-}
-
 // An endless number with any other pattern. Its terms are `whole`, `term_at(1)`, `term_at(2)` and
 // so on, and each is asked for only when it's needed.
 pub fn Number.from_rule(whole: Int, take term_at: fn(Int) -> Term) -> Number {
@@ -129,6 +129,7 @@ pub fn Number.from_rule(whole: Int, take term_at: fn(Int) -> Term) -> Number {
   Number.from_source(Source.of_rule(Rule { whole, term_at }))
 }
 
+// The root is exact if the square is a perfect one, and endless otherwise.
 pub fn Number.sqrt(square: Int) -> Number fails NegativeSquare {
   claim succeeds == (square >= 0)
   claim if succeeds { result.is_root_of(Pair { top: square, bottom: 1 }) }
@@ -143,24 +144,7 @@ pub fn Number.sqrt_of_ratio(square: Ratio) -> Number fails NegativeSquare {
   prove if square.numerator.negative { not square.numerator.magnitude.is_zero() }
   if square.numerator.negative { fail NegativeSquare {} }
 
-  root = Surd.root_of(square.point())
-  if root.exact_value() is some(value) {
-    spec fraction = value.value()
-    exact = Number { node: Node.exact(value) }
-    prove fraction.squared().gap_to(square.value()) == 0 and exact.is_exactly(fraction)
-    return exact
-  }
-
-  spec surd = root
-  number = Number.from_source(:root(root))
-  prove every depth: Size {
-    (low, high) = (surd.value().end(depth, false), surd.value().end(depth, true))
-    square.value().has_root_between(low, high) and number.may_be_any_between(low, high, depth)
-  } by {
-    root_is_enclosed(surd, square.value(), depth)
-  }
-
-  number
+  Number.root_of(square)
 }
 
 // The four operations read no terms, and leave that to the result's steps.
@@ -187,12 +171,6 @@ pub fn Number.div(take self, take other: Number) -> Number {
   claim result.is_result_of(old self, :div, old other)
 
   @combine(:div, other)
-}
-
-fn Number.combine(take self, operator: Operator, take other: Number) -> Number {
-  claim result.is_result_of(old self, operator, old other)
-
-  Number { node: Node.combine(take @node, operator, take other.node) }
 }
 
 // Returns an expansion that's ready to give this number's first term.
@@ -275,22 +253,4 @@ pub fn Number.best_train(
   must_be_exact = not @node.has_endless_input()
   var search = Search.new(gears, stages)
   @read_until(checked_limit, bounds => Train.best(edit search, bounds, must_be_exact))
-}
-
-// Narrows the bounds until `settle` finds its answer in them, or a term uses up the work limit.
-inline fn Number.read_until<Answer: Owned>(
-  self,
-  work_limit: Size,
-  settle: fn(Bounds) -> Answer?,
-) -> Answer fails DivisionByZero | Unsettled {
-  var reader = Reader.new(@expand(), work_limit)
-  loop {
-    invariant @is_read_by(reader)
-
-    look = reader.look()
-    prove @stays_within(look.bounds, reader.terms_read())
-    prove look.bounds is :unbounded or not @may_divide_by_zero(reader.terms_read())
-    if settle(look.bounds) is some(answer) { return answer }
-    if look.is_last { fail Unsettled { bounds: look.bounds } }
-  }
 }

@@ -234,10 +234,14 @@ internal fn Bounds.of(given: Convergents, tail: Range) -> Bounds {
     :between(low, high) => {
       a = Ratio.with_tail(given, low) else return :unbounded
       b = Ratio.with_tail(given, high) else return :unbounded
+      spec (least, most) = if given.reverse_order {
+        (b.value(), a.value())
+      } else {
+        (a.value(), b.value())
+      }
+
       prove every value: Pair {
-        if tail.holds(value) {
-          is_between(given, a.value(), given.value_with(value), b.value())
-        }
+        if tail.holds(value) { is_inside(given.value_with(value), least, most) }
       } by {
         tail_between(given, low.value(), value, high.value(), a.value(), b.value())
       }

@@ -72,8 +72,8 @@ internal spec fn Expansion.may_divide_by_zero(self, depth: Int) -> Bool {
 
 internal spec fn Expansion.is_in_doubt(self) -> Bool { @tail.is_in_doubt() }
 
-// The terms read so far allow a division by zero, or values with no limit on one side.
-spec fn Expansion.lacks_limit(self) -> Bool {
+// The terms read so far allow a division by zero, or values with no bound on one side.
+spec fn Expansion.is_unbounded(self) -> Bool {
   not @tail.range.is_known()
     or @value_with(@tail.range.low()).bottom == 0
     or @value_with(@tail.range.high()).bottom == 0
@@ -162,7 +162,7 @@ pub fn Expansion.step(self, work_limit: Int = default_work_limit) -> Step
   claim if succeeds { result.bounds.are_in_order() }
 
   // `:unbounded` holds every value, so this says when it may be given.
-  claim if succeeds and result.bounds is :unbounded { result.rest.lacks_limit() }
+  claim if succeeds and result.bounds is :unbounded { result.rest.is_unbounded() }
   claim if succeeds and result.outcome is :term(_) {
     every value: Pair, tail: Pair, depth: Size {
       if @may_be(value, tail, depth) and depth >= result.rest.terms_read {
@@ -231,7 +231,7 @@ pub fn Expansion.step(self, work_limit: Int = default_work_limit) -> Step
   prove if outcome is :term(_)
       and rest.ratio().bottom > 0
       and rest.given.previous.value().bottom >= 0 {
-    not rest.lacks_limit()
+    not rest.is_unbounded()
   }
 
   step
@@ -250,7 +250,7 @@ internal fn Expansion.step_within(self, work_limit: Size) -> Step fails Division
 fn Expansion.find_bounds(edit self) -> Bounds {
   claim identical(self, Expansion { ..old self, exact: @exact })
   claim result.are_in_order()
-  claim (result is :unbounded) == @lacks_limit()
+  claim (result is :unbounded) == @is_unbounded()
   claim if result is :exactly(value) { comes_to(@given, @tail.range, value) }
   claim if @tail.range.has_ended() and @ratio().bottom != 0 { result is :exactly(_) }
   claim every value: Pair, tail: Pair, depth: Size {

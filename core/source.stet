@@ -68,18 +68,13 @@ pub fn Source.of_pattern(take pattern: Pattern) -> Source {
   }
 
   shared_pattern = Frozen.of(pattern)
-  prove if shared_pattern.is_finite() and are_canonical(terms) {
-    every depth: Size {
+  prove every depth: Size {
+    if shared_pattern.is_finite() and are_canonical(terms) {
       Pair.of_terms(terms).bottom > 0
         and Source.pattern(shared_pattern, 0).may_be(Pair.of_terms(terms), depth)
     }
   } by {
-    prove every depth: Size {
-      Pair.of_terms(terms).bottom > 0
-        and Source.pattern(shared_pattern, 0).may_be(Pair.of_terms(terms), depth)
-    } by {
-      list_gives(shared_pattern, 0, depth)
-    }
+    list_gives(shared_pattern, 0, depth)
   }
 
   prove every value: Pair, depth: Size {

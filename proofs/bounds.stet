@@ -6,13 +6,9 @@ spec fn is_end(unreduced: Pair, end: Pair) -> Bool {
   unreduced.bottom > 0 and end.bottom > 0 and end.gap_to(unreduced) == 0
 }
 
-spec fn rises(a: Pair, value: Pair, b: Pair) -> Bool {
-  a.gap_to(value) > 0 and value.gap_to(b) > 0 and a.gap_to(b) > 0
-}
-
-// The value is between a and b, which come from a lower and a higher tail after the given terms.
-spec fn is_between(given: Convergents, a: Pair, value: Pair, b: Pair) -> Bool {
-  value.bottom > 0 and if given.reverse_order { rises(b, value, a) } else { rises(a, value, b) }
+// The value is between the two ends, and they're in order.
+spec fn is_inside(value: Pair, least: Pair, most: Pair) -> Bool {
+  value.is_between(least, most) and least.gap_to(most) > 0
 }
 
 // The terms keep the size of a gap between tails, and an odd number of them change its sign.
@@ -34,21 +30,26 @@ proof fn same_tail(given: Convergents, point: Pair, value: Pair, exact: Pair) {
   order_is_transitive(exact, end, whole)
 }
 
-proof fn rises_when_reduced(a: Pair, low: Pair, value: Pair, high: Pair, b: Pair) {
+proof fn inside_when_reduced(a: Pair, low: Pair, value: Pair, high: Pair, b: Pair) {
   require is_end(low, a), is_end(high, b), value.bottom > 0
   require low.gap_to(value) > 0, value.gap_to(high) > 0
-  claim rises(a, value, b)
+  claim is_inside(value, a, b)
 
   order_is_transitive(a, low, value)
   order_is_transitive(value, high, b)
   order_is_transitive(a, value, b)
 }
 
+// `a` and `b` are the numbers that the low and the high tail give.
 proof fn tail_between(given: Convergents, low: Pair, value: Pair, high: Pair, a: Pair, b: Pair) {
+  spec least = if given.reverse_order { b } else { a }
+  spec most = if given.reverse_order { a } else { b }
+
   require low.is_below(high), value.is_upright()
   require low.gap_to(value) > 0, value.gap_to(high) > 0
   require is_end(given.value_with(low), a), is_end(given.value_with(high), b)
-  claim is_between(given, a, given.value_with(value), b)
+
+  claim is_inside(given.value_with(value), least, most)
 
   (at_low, whole, at_high) =
     (given.value_with(low), given.value_with(value), given.value_with(high))
@@ -57,9 +58,9 @@ proof fn tail_between(given: Convergents, low: Pair, value: Pair, high: Pair, a:
   gaps_are_kept(given, low, value)
   gaps_are_kept(given, value, high)
   if not given.reverse_order {
-    rises_when_reduced(a, at_low, whole, at_high, b)
+    inside_when_reduced(a, at_low, whole, at_high, b)
   } else {
-    rises_when_reduced(b, at_high, whole, at_low, a)
+    inside_when_reduced(b, at_high, whole, at_low, a)
   }
 }
 

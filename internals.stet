@@ -48,6 +48,8 @@ inline fn Number.read_until<Answer: Owned>(
     invariant @is_read_by(reader)
 
     look = reader.look()
+
+    // The callers' claims rest on these two facts.
     prove @stays_within(look.bounds, reader.terms_read())
     prove look.bounds is :unbounded or not @may_divide_by_zero(reader.terms_read())
     if settle(look.bounds) is some(answer) { return answer }

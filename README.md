@@ -1,45 +1,51 @@
 # confrac
-Exact arithmetic on continued fractions, for anyone who needs the best small ratio for a value such
-as √2 + 1/3. It combines numbers by Gosper's method, and gives the result one certain term at a
-time, each with a better ratio and with bounds on the true value. It also chooses whole
-[gear trains](#gear-trains), and shows ratios and bounds as [decimals](#decimals).
+This Stet package finds the best small ratio for a value such as √2 + 1/3. You might need one to
+choose a pair of gears, or to set a timing divider. It works with exact numbers and never rounds
+them, so the ratio that it gives you is certain to be the best.
 
-Add it to a Stet project with `stet add PATH local/confrac`, where PATH is this folder.
+This program finds the closest ratio whose two parts are each at most 127.
 
 ```stet
 import local/confrac { Number }
 
 fn main() {
   wanted = Number.sqrt(2).add(Number.ratio(1, 3))
-
-  var rest = wanted.expand()
-  for _ in 0..5 {
-    step = rest.step()
-    match step.outcome {
-      :term(term) => if step.ratio is some(ratio) { Console.print("{term}: {ratio}, {step.bounds}") }
-      :finished => break
-      :unsettled => Console.print("no term yet, but it's {step.bounds}")
-    }
-
-    rest = step.rest
-  }
-
-  Console.print("gears: {wanted.best_ratio(max_denominator: 127, max_numerator: 127)}")
+  best = wanted.best_ratio(max_denominator: 127, max_numerator: 127)
+  Console.print("{best}, which is {best.to_decimal(places: 6)}")
 }
 ```
 ```text
-1: 1/1, between 5/3 and 11/6
-1: 2/1, between 5/3 and 11/6
-2: 5/3, between 89/51 and 7/4
-1: 7/4, between 89/51 and 7/4
-24: 173/99, between 886/507 and 1253/717
-gears: 124/71
+124/71, which is 1.746479
 ```
-demo/main.stet is a longer example. Build it with `stet build demo/main.stet -o tmp/demo`.
+To run it here, use `stet run demo/best_ratio.stet`. To run it in your own project, first add the
+package with `stet add PATH local/confrac`, where PATH is this folder.
+
+The package can also choose a whole [gear train](#gear-trains), give you ever better ratios a
+[step](#steps) at a time, and show its answers as [decimals](#decimals).
+
+## What you can rely on
+These promises are proved:
+- No ratio within your limits is closer to the value than the one that you get. The same goes for a
+  train and the gears that you allowed.
+- Any bounds that you get contain the true value, and no term is ever taken back.
+- Stepping through fractions and finite lists ends with the exact answer.
+- A division by zero never gives an answer.
+
+**With an endless number such as √2, it's proved that an answer is right, and not that you get
+one.** Some questions can't be settled, such as whether √2 × √2 is below 2. The package then stops
+at a work limit, says so, and gives you its bounds. That it finds the answers that can be found, and
+finds them quickly, is only tested. The full lists are under [What's proved](#whats-proved) and
+[What's only tested](#whats-only-tested).
 
 ## Numbers
-The terms `[4, 2, 6]` mean 4 + 1 / (2 + 1 / 6). The first may be any Int, and the rest have to be at
-least 1, or the call fails with `InvalidTerms`.
+A number is held as a continued fraction, which is a list of whole numbers called *terms*. The terms
+`[4, 2, 6]` mean 4 + 1 / (2 + 1 / 6). A fraction has a finite list, and a number such as √2 has an
+endless one. The first term may be any Int, and the rest have to be at least 1, or the call fails
+with `InvalidTerms`.
+
+The numbers that you combine are the result's *inputs*. The package combines them by Gosper's
+method, which reads their terms one at a time. Each read narrows the *bounds* on the result, and the
+*work limit* says how many reads it may spend on one term of the result.
 
 | Call | The number |
 |-|-|
@@ -51,9 +57,48 @@ least 1, or the call fails with `InvalidTerms`.
 | `Number.sqrt(61)`, `Number.sqrt_of_ratio(ratio)` | A square root |
 | `a.add(b)`, `a.sub(b)`, `a.mul(b)`, `a.div(b)` | A result, which can be combined again |
 
+## The best ratio
+`number.best_ratio(max_denominator, max_numerator)` returns the closest of all the ratios within
+those limits. The second limit is optional, and ignores the sign. A tie goes to the smaller
+denominator, and then to the ratio nearer zero.
+
+It needs only the bounds, so it gives 2/1 for √2 × √2. If the bounds still allow more than one ratio
+at the work limit, it fails with `Unsettled`, which has them. That can't be resumed, but you can
+pass a larger `work_limit`, which is for each term and is 1,000 by default. It reads at most twice
+what its answer needs, so a large limit costs little unless it can't find one.
+
 ## Steps
-`number.expand()` returns an `Expansion`, and its `step()` returns these. Terms and the parts of a
-ratio are `big.Integer`s, so they never overflow.
+You can also work out a number's own terms, one in each step. Each term gives a ratio that's closer
+than the last, and bounds on the true value.
+
+```stet
+import local/confrac { Number }
+
+fn main() {
+  var rest = Number.sqrt(2).add(Number.ratio(1, 3)).expand()
+  for _ in 0..5 {
+    step = rest.step()
+    match step.outcome {
+      :term(term) => if step.ratio is some(ratio) { Console.print("{term}: {ratio}, {step.bounds}") }
+      :finished => break
+      :unsettled => Console.print("no term yet, but it's {step.bounds}")
+    }
+
+    rest = step.rest
+  }
+}
+```
+```text
+1: 1/1, between 5/3 and 11/6
+1: 2/1, between 5/3 and 11/6
+2: 5/3, between 89/51 and 7/4
+1: 7/4, between 89/51 and 7/4
+24: 173/99, between 886/507 and 1253/717
+```
+For a longer example, use `stet run demo/main.stet`.
+
+`number.expand()` returns an `Expansion`, and its `step()` returns the fields below. Terms and the
+parts of a ratio are `big.Integer`s, so they never overflow.
 
 | Field | What it holds |
 |-|-|
@@ -75,13 +120,6 @@ resuming does too.
 Once a factor is known to be zero, the product reads only the inputs of its divisors. A zero that
 has to be read, such as the list [0] or a list minus itself, may have the other factor read beside
 it until then.
-
-`number.best_ratio(max_denominator, max_numerator)` returns the closest of all the ratios within
-those limits. The second is optional, and ignores the sign. A tie goes to the smaller denominator,
-and then to the ratio nearer zero. It needs only the bounds, so it gives 2/1 for √2 × √2. If
-the bounds still allow more than one at the work limit, it fails with `Unsettled`, which has them.
-That can't be resumed, but you can pass a larger `work_limit`, which is for each term. It reads at
-most twice what its answer needs, so a large limit costs little unless it can't find one.
 
 ## Limits
 You can pass on whatever your user types. A limit that's out of range fails with `InvalidLimit`
@@ -186,35 +224,43 @@ Places run from 0 to 1,000, and any other number fails with `InvalidPlaces`. No 
 more places don't make the bounds themselves any closer.
 
 ## Speed
-One plain number is quick to step through: 50,000 steps of √2 take 0.3 s, and a whole fraction with
-19,000 digits a side takes 0.2 s. A running total of 10,000 plain ratios takes 0.1 s.
+These figures are for an optimized build, on one core.
 
-A hundred terms of √2 + √3 take about 2 ms, and 3,000 take a second. Twenty terms of a sum of 100
-square roots take under a second. The work limit counts terms and not time, and each term costs more
-than the last: √2 × √2 takes 6 ms to read 1,000 terms, and 6 s to read 20,000.
+| The job | Its time |
+|-|-|
+| The best ratio in the first example | 0.02 ms |
+| Three stages for √2 + 1/3, from 12 to 127 teeth | 12 ms |
+| The same from 256 sizes | 0.15 s, and 70 MB |
+| A train's exact error, for a list of 20,000 terms | 0.04 s |
+| 50,000 steps of √2 | 0.23 s |
+| Every step of a fraction with 19,000 digits a side | 0.13 s |
+| A running total of 10,000 plain ratios | 0.06 s |
+| 100 terms of √2 + √3 | 0.7 ms |
+| 3,000 terms of √2 + √3 | 0.23 s |
+| 20 terms of a sum of 100 square roots | 0.45 s |
+| A ratio of 100,000 digits, to 1,000 places | 4 ms |
 
-Three stages for √2 + 1/3 take about 15 ms from 12 to 127 teeth, and 0.2 s and 70 MB from 256 sizes.
-An exact error takes every term of a finite input, which is under 0.1 s for 20,000 terms.
-
-A ratio of 100,000 digits takes under 10 ms to write to 1,000 places.
+The work limit counts terms and not time, and each term costs more than the last. √2 × √2 takes
+3.5 ms to read 1,000 terms, and 3.3 s to read 20,000.
 
 A number that's used twice is copied and worked out twice, unless it's made only of ratios. So each
-`x = x.add(x)` doubles the size, and after 14 of them a term takes over half a minute.
+`x = x.add(x)` doubles the size. Starting from √2, the first term takes 8 s after 12 of them, and a
+minute after 13.
 
 Nesting is slow too, so combine many roots or lists in pairs, and then the pairs. The first term of
-400 roots takes 0.05 s that way, and 3 s as a running total. Adding 1/3 to √2 10,000 times takes a
-second, and 40,000 times takes 15 s and 1.4 GB. No expression is refused for its size or its
-depth, so a far deeper one runs out of memory or stack.
+a sum of 400 roots takes 0.02 s that way, and 0.7 s as a running total. Adding 1/3 to √2 10,000
+times takes 0.55 s, and 40,000 times takes 15 s and 1.4 GB. No expression is refused for its size or
+its depth, so a far deeper one runs out of memory or stack.
 
 ## What's proved
 With finite inputs, the proofs are about the true value. For an endless input, they hold for every
 fraction that begins with enough of its terms. Those fractions close in on the true value, but the
 prover doesn't check that last step.
 
-**With an endless input, it's proved that an answer is right, and not that you get one.** Which
-input is read next is only tested, and so is the rule that none which matters is left unread.
+Which input is read next (core/choice.stet) is only tested, and so is the rule that none which
+matters is left unread. `stet prove` checks all the claims below.
 
-**Numbers** (confrac.stet)
+**Numbers** (confrac.stet, whose claims use the definitions in meaning.stet)
 - A whole number, a ratio or a finite list has the value that you asked for.
 - A repeating list, a pattern or a rule stands for every fraction that begins with its terms.
 - A square root is exact, or stands for every fraction that's near enough to the root.
@@ -247,7 +293,7 @@ input is read next is only tested, and so is the rule that none which matters is
 - Each term keeps to the work limit. They only fail with `Unsettled` when a term has used all of it,
   and the bounds in that failure contain the value.
 
-**`best_ratio`** (confrac.stet)
+**`best_ratio`** (confrac.stet, with the rules in core/limits.stet)
 - Its answer is within the limits, and no ratio within them is closer or wins a tie.
 - It's only unsettled if the bounds are `:unbounded`, or hold two values with different best ratios.
 
@@ -285,7 +331,8 @@ Running out of stack on a very deep expression, or out of memory, isn't ruled ou
 
 ## What's only tested
 Most of these are compared with schoolbook fractions on generated expressions (tests/model.tests),
-and trains with a model that tries every one (tests/train_model.tests).
+and trains with a model that tries every one (tests/train_model.tests). `stet test --scripts` runs
+all the tests.
 - With endless inputs, the bounds close in and never widen.
 - They close in about as fast as if every input were read in turn (tests/reading.tests).
 - A term, an exact value or a division by zero that reading in turn would show is found too, either
@@ -303,5 +350,7 @@ and trains with a model that tries every one (tests/train_model.tests).
 - The default work limit is 1,000, and a rule is only asked for the terms that are read.
 - `to_decimal` gives its answer without a panic, even for a ratio of 100,000 digits
   (tests/decimal_model.tests, test/largest_decimals.stet).
-- Which `InvalidTerms`, `InvalidRequest`, `InvalidLimit` or `InvalidPlaces` a call fails with, the
-  messages, `to_float`, and how ratios, bounds and trains print as fractions.
+- A call fails with the right case of `InvalidTerms`, `InvalidRequest`, `InvalidLimit` or
+  `InvalidPlaces`, and each failure has the right message.
+- `to_float` gives the nearest float, and ratios, bounds and trains print as the fractions shown
+  above.

@@ -49,9 +49,12 @@ inline fn Number.read_until<Answer: Owned>(
 
     look = reader.look()
 
-    // The callers' claims rest on these two facts.
-    prove @stays_within(look.bounds, reader.terms_read())
-    prove look.bounds is :unbounded or not @may_divide_by_zero(reader.terms_read())
+    // The callers' claims rest on these facts.
+    prove @stays_within(look.bounds, reader.terms_read()) and @is_within(look.bounds)
+    prove if look.bounds is not :unbounded {
+      not @may_divide_by_zero(reader.terms_read()) and @has_no_zero_divisor()
+    }
+
     if settle(look.bounds) is some(answer) { return answer }
     if look.is_last { fail Unsettled { bounds: look.bounds } }
   }

@@ -141,6 +141,9 @@ pub fn finish(number: Number, work_limit: Size) -> Step fails InvalidLimit | Div
     if step.outcome is :finished {
       spec depth = step.rest.terms_read
 
+      // A division by zero would have left the step unsettled.
+      prove not number.may_divide_by_zero(depth)
+
       // With no tail left, the value is a multiple of the last ratio.
       prove every value: Pair, tail: Pair {
         if value.bottom > 0 and rest.may_be(value, tail, depth) {
